@@ -1,0 +1,21 @@
+# Notes
+
+## Open questions about the spec
+- **What about a request that goes out before it's due?** Measured from its due time, as the spec
+  says, it would look faster than it was, or even negative. For now it's measured from when it was
+  sent, and the report counts such requests.
+- **What does "corrected" mean for a mix of scheduled and unscheduled workers?** For now the overall
+  corrected figures pool every request, with the unscheduled ones as measured, and the report says
+  how many of those there are.
+
+## Rules that must always hold
+1. A scheduled request's corrected latency runs from when it should have gone out, or from when it
+   did if that was sooner.
+2. A trace that declares no schedule stays as measured, and the report says so. A schedule is never
+   guessed.
+3. Correction never makes my results look better than they were measured.
+4. A percentile is the shortest time within which at least that share of the requests finished.
+5. Overall percentiles come from all the requests pooled, with each counted once, and never from the
+   workers' percentiles.
+6. A scheduled request that was never sent is always reported, and is never given a made-up latency.
+7. If a trace can't be read in full, I get an error that says where, and no figures.
