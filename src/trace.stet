@@ -1,0 +1,61 @@
+// What one worker recorded: its requests, and the schedule that it declared, if any.
+import ./units { Nanos }
+
+pub type Positive = Int where it >= 1
+
+// A request's place in its schedule, counting from 0.
+pub type Slot = Int where it >= 0
+
+pub data Request { sent: Nanos, finished: Nanos } where sent <= finished
+
+// So many evenly spaced requests in each period. It's a ratio so that a rate such as 3 a second,
+// whose interval isn't a whole number of nanoseconds, doesn't drift.
+pub data Pace { requests: Positive, period: Positive }
+
+pub data Schedule { start: Nanos, pace: Pace, count: Positive }
+
+// When a slot's request should go out, rounded down to a nanosecond.
+pub fn Schedule.due(self, slot: Slot) -> i128 {
+  claim (result - @start) * @pace.requests <= slot * @pace.period
+  claim (result + 1 - @start) * @pace.requests > slot * @pace.period
+
+  i128(slot) * @pace.period / @pace.requests + @start
+}
+
+pub type Trace = unscheduled(List<Request>) | scheduled(ScheduledTrace)
+
+pub type ScheduledTrace {
+  pub readonly schedule: Schedule,
+  pub readonly requests: Map<Slot, Request>,
+}
+  claim every slot, _ in @requests { slot < @schedule.count }
+
+pub type SlotError = outside_schedule | already_used
+
+pub fn ScheduledTrace.new(schedule: Schedule) -> ScheduledTrace {
+  ScheduledTrace { schedule, requests: Map() }
+}
+
+pub fn ScheduledTrace.add(edit self, slot: Slot, request: Request) {
+  claim succeeds == (slot < @schedule.count and not (old @requests).has(slot))
+  claim if succeeds {
+    @requests.get(slot) == request and @requests.size == old @requests.size + 1
+  }
+
+  claim every other: Slot {
+    other == slot or @requests.get(other) == (old @requests).get(other)
+  }
+
+  claim @schedule == old @schedule
+
+  if slot >= @schedule.count { fail SlotError.outside_schedule }
+  if @requests.has(slot) { fail SlotError.already_used }
+  @requests[slot] = request
+}
+
+pub fn ScheduledTrace.never_sent(self) -> Int {
+  claim result >= 0 and @requests.size + result == @schedule.count
+
+  proof pigeonhole_in_range(@requests.keys(), slot => slot, 0, @schedule.count)
+  @schedule.count - @requests.size
+}
