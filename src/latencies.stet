@@ -1,0 +1,67 @@
+// Turns a trace's times into latencies, and corrects those that had a schedule.
+import ./trace { Request, Schedule, Slot, Trace }
+import ./units { Count, Nanos }
+
+// The two lists have the same requests in the same order.
+pub type Latencies {
+  pub readonly raw: List<Nanos>,
+  pub readonly corrected: List<Nanos>,
+  pub readonly never_sent: Count,
+  pub readonly sent_early: Size,
+}
+  claim @raw.size == @corrected.size
+  // Correction never makes a request look faster than it was.
+  claim every index in 0..@raw.size { @raw[index] <= @corrected[index] }
+
+pub fn measure(trace: Trace) -> Latencies {
+  // Without a schedule, nothing is corrected and nothing is missing.
+  claim if trace is :unscheduled(requests) {
+    result.raw == requests.map(request => request.finished - request.sent)
+      and result.corrected == result.raw
+      and result.never_sent == 0
+      and result.sent_early == 0
+  }
+
+  // With one, each request that was sent has one latency of each kind, and the rest are counted.
+  claim if trace is :scheduled(scheduled) {
+    schedule = scheduled.schedule
+    entries = scheduled.requests.entry_list()
+    result.raw.size == entries.size
+      and result.never_sent == schedule.count - entries.size
+      and result.sent_early == entries.count(entry => entry.value.sent < schedule.due(entry.key))
+      and every index, entry in entries {
+        result.raw[index] == entry.value.finished - entry.value.sent
+          and result.corrected[index]
+            == entry.value.finished - min(schedule.due(entry.key), entry.value.sent)
+      }
+  }
+
+  match trace {
+    :unscheduled(requests) => {
+      raw = requests.map(raw_latency)
+      Latencies { raw, corrected: raw, never_sent: 0, sent_early: 0 }
+    }
+    :scheduled(scheduled) => {
+      schedule = scheduled.schedule
+      requests = scheduled.requests
+      Latencies {
+        raw: requests.map((_, request) => raw_latency(request)),
+        corrected: requests.map((slot, request) => corrected_latency(schedule, slot, request)),
+        never_sent: scheduled.never_sent(),
+        sent_early: requests.count((slot, request) => is_early(schedule, slot, request)),
+      }
+    }
+  }
+}
+
+fn raw_latency(request: Request) -> Nanos { request.finished - request.sent }
+
+fn is_early(schedule: Schedule, slot: Slot, request: Request) -> Bool {
+  request.sent < schedule.due(slot)
+}
+
+// An early request runs from its send. From its due time, it would look faster than it was.
+fn corrected_latency(schedule: Schedule, slot: Slot, request: Request) -> Nanos {
+  if is_early(schedule, slot, request) { return raw_latency(request) }
+  request.finished - Int(schedule.due(slot))
+}

@@ -1,0 +1,39 @@
+import ./trace { Pace, ScheduledTrace }
+
+// Five requests, due at 100, 110, 120, 130 and 140. Each row is (slot, sent, finished).
+fn scheduled(rows: [(Slot, Nanos, Nanos)]) -> Trace {
+  var trace =
+    ScheduledTrace(Schedule { start: 100, pace: Pace { requests: 1, period: 10 }, count: 5 })
+  for (slot, sent, finished) in rows { trace.add(slot, Request { sent, finished }) }
+  :scheduled(trace)
+}
+
+fn unscheduled(rows: [(Nanos, Nanos)]) -> Trace {
+  :unscheduled(rows.map(((sent, finished)) => Request { sent, finished }))
+}
+
+test "a stall is charged to the requests that it held up" {
+  latencies = measure(scheduled([(0, 100, 135), (1, 135, 137), (2, 137, 139)]))
+  expect latencies.raw == [35, 2, 2]
+  expect latencies.corrected == [35, 27, 19]
+  expect latencies.never_sent == 2
+}
+
+test "a skipped slot doesn't shift the requests after it" {
+  latencies = measure(scheduled([(0, 100, 135), (4, 140, 142)]))
+  expect latencies.corrected == [35, 2]
+  expect latencies.never_sent == 3
+  expect latencies.sent_early == 0
+}
+
+test "an early request is measured from its send, even if it finished before it was due" {
+  latencies = measure(scheduled([(1, 109, 112), (4, 112, 115)]))
+  expect latencies.corrected == [3, 3]
+  expect latencies.sent_early == 2
+}
+
+test "evenly spaced sends aren't taken for a schedule" {
+  latencies = measure(unscheduled([(0, 1), (10, 11), (20, 65), (65, 66)]))
+  expect latencies.corrected == [1, 1, 45, 1]
+  expect latencies.never_sent == 0
+}
