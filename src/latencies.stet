@@ -65,3 +65,22 @@ fn corrected_latency(schedule: Schedule, slot: Slot, request: Request) -> Nanos 
   if is_early(schedule, slot, request) { return raw_latency(request) }
   request.finished - Int(schedule.due(slot))
 }
+
+// Joins the workers' requests into one set, keeping every request of every worker.
+pub fn pool(workers: [Latencies]) -> Latencies {
+  claim result.raw == workers.flat_map(worker => worker.raw)
+  claim result.corrected == workers.flat_map(worker => worker.corrected)
+  claim result.never_sent == workers.sum(worker => worker.never_sent)
+  claim result.sent_early == workers.sum(worker => worker.sent_early)
+
+  var pooled = Latencies { raw: [], corrected: [], never_sent: 0, sent_early: 0 }
+  for worker in workers { pooled.include(worker) }
+  pooled
+}
+
+fn Latencies.include(edit self, other: Latencies) {
+  @raw.extend(other.raw)
+  @corrected.extend(other.corrected)
+  @never_sent += other.never_sent
+  @sent_early += other.sent_early
+}

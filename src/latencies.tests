@@ -37,3 +37,15 @@ test "evenly spaced sends aren't taken for a schedule" {
   expect latencies.corrected == [1, 1, 45, 1]
   expect latencies.never_sent == 0
 }
+
+test "pooling keeps each request as its own worker measured it" {
+  pooled = pool([
+    measure(scheduled([(0, 100, 135), (1, 135, 137)])),
+    measure(unscheduled([(0, 9)])),
+    measure(scheduled([(0, 99, 103)])),
+  ])
+  expect pooled.raw == [35, 2, 9, 4]
+  expect pooled.corrected == [35, 27, 9, 4]
+  expect pooled.never_sent == 7
+  expect pooled.sent_early == 1
+}
