@@ -6,3 +6,42 @@ pub type Nanos = Int where it >= 0
 // A number of requests that are declared and not listed. Each schedule may declare as many as an
 // Int holds, so their total needs more room.
 pub type Count = i128 where it >= 0
+
+pub table Unit | nanos: Int {
+  ns           | 1
+  us           | 1_000
+  ms           | 1_000_000
+  s            | 1_000_000_000
+}
+
+type Whole = Decimal(0)
+type Thousandths = Decimal(3)
+type Millionths = Decimal(6)
+pub type Billionths = Decimal(9)
+
+// Reads a decimal number of this unit exactly. It's none if it's negative, too large, or finer than
+// a nanosecond.
+pub fn Unit.read(self, text: Str) -> Nanos? {
+  nanos = match self {
+    :ns => Whole.read(text)?.units
+    :us => Thousandths.read(text)?.units
+    :ms => Millionths.read(text)?.units
+    :s => Billionths.read(text)?.units
+  }
+
+  Nanos.of(try nanos)
+}
+
+// Shows a time in this unit, with three decimal places unless it's nanoseconds.
+pub fn Unit.show(self, time: Nanos) -> Text {
+  if self is :ns { return time.with_commas() }
+  Thousandths.units(round_up_to_thousandths(time, self)).text().with_commas()
+}
+
+// Rounds up, so that "99% finished within this time" is still true of the figure that's shown.
+fn round_up_to_thousandths(time: Nanos, unit: Unit) -> Int {
+  require unit is not :ns
+  claim (result - 1) * unit.nanos < time * 1000 <= result * unit.nanos
+
+  time.ceil_div(unit.nanos / 1000)
+}

@@ -1,0 +1,23 @@
+test "times are read exactly in each unit" {
+  expect Unit.ns.read("15") == 15
+  expect Unit.us.read("1.5") == 1_500
+  expect Unit.ms.read("1e-05") == 10
+  expect Unit.s.read("1799211239.123456789") == 1_799_211_239_123_456_789
+  expect Unit.s.read("9223372036.854775807") == Int.max_value()
+}
+
+test "a time that can't be held exactly is refused" {
+  expect Unit.s.read(each("", "-1", "nan", "inf", "1s", "0.0000000001", "9223372036.854775808"))
+    is none
+  expect Unit.ns.read("0.5") is none
+}
+
+test "a shown time is never below the real one" {
+  expect Unit.ms.show(0) == "0.000"
+  expect Unit.ms.show(1) == "0.001"
+  expect Unit.ms.show(2_000_000) == "2.000"
+  expect Unit.ms.show(1_234_000_001) == "1,234.001"
+  expect Unit.s.show(Int.max_value()) == "9,223,372,036.855"
+  expect Unit.us.show(1_001) == "1.001"
+  expect Unit.ns.show(1_001) == "1,001"
+}
