@@ -1,0 +1,148 @@
+// Reads the trace format, which README.md describes, a line at a time.
+import ./trace { Pace, Positive, Request, Schedule, ScheduledTrace, Slot, Trace }
+import ./units { Billionths, Nanos, Unit }
+
+pub table Problem   | message: Str {
+  not_utf8          | "the line isn't UTF-8"
+  bad_unit          | "expected `unit ns`, `unit us`, `unit ms` or `unit s`"
+  bad_schedule      | "expected `schedule` with start=, count= and either interval= or rate=, each once"
+  bad_start         | "start= must be a time from 0 to 2^63 - 1 ns, in whole nanoseconds"
+  bad_count         | "count= must be a whole number from 1 to 2^63 - 1"
+  bad_interval      | "interval= must be a time from 1 to 2^63 - 1 ns, in whole nanoseconds"
+  bad_rate          | "rate= must be the requests per second, from 0.000000001 to 9223372036"
+  bad_columns       | "expected the column names, `sent,finished` or `slot,sent,finished`"
+  needs_slots       | "a trace with a schedule needs the columns `slot,sent,finished`"
+  wrong_cell_count  | "expected a request, with one value for each column"
+  bad_slot          | "slot must be a whole number from 0 to 2^63 - 1"
+  bad_sent          | "sent must be a time from 0 to 2^63 - 1 ns, in whole nanoseconds"
+  bad_finished      | "finished must be a time from 0 to 2^63 - 1 ns, in whole nanoseconds"
+  finished_too_soon | "the request finished before it was sent"
+  outside_schedule  | "the slot is outside the schedule, whose slots run from 0 to count - 1"
+  slot_already_used | "an earlier request has the same slot"
+  ends_in_header    | "the trace ends before its column names"
+}
+
+// How much of a trace has been read.
+type Stage = start | after_unit(Unit) | after_schedule(Unit, Schedule) | in_requests(Layout, Trace)
+
+data Layout { unit: Unit, has_slots: Bool }
+
+pub type Parser { stage: Stage }
+
+pub fn Parser.new() -> Parser { Parser { stage: :start } }
+
+pub fn Parser.add_line(edit self, bytes: [u8]) {
+  text = bytes.utf8() else fail Problem.not_utf8
+  line = text.trim()
+  if line.is_empty() or line.starts_with("#") { return }
+
+  match edit @stage {
+    :in_requests(layout, trace) => add_request(edit trace, layout, line)
+    :start => @stage = :after_unit(read_unit(line))
+    :after_unit(unit) => @stage = if line.starts_with("schedule") {
+      :after_schedule(unit, read_schedule(line, unit))
+    } else {
+      :in_requests(read_columns(line, unit), :unscheduled([]))
+    }
+    :after_schedule(unit, schedule) => {
+      layout = read_columns(line, unit)
+      if not layout.has_slots { fail Problem.needs_slots }
+      @stage = :in_requests(layout, :scheduled(ScheduledTrace(schedule)))
+    }
+  }
+}
+
+pub fn Parser.finish(take self) -> Trace {
+  :in_requests(_, trace) = take @stage else fail Problem.ends_in_header
+  trace
+}
+
+fn read_unit(line: Str) -> Unit {
+  ["unit", name] = line.words().list() else fail Problem.bad_unit
+  Unit.from_name(name) else fail Problem.bad_unit
+}
+
+fn read_schedule(line: Str, unit: Unit) -> Schedule {
+  words = line.words().list()
+  ["schedule", _, _, _] = words else fail Problem.bad_schedule
+
+  // There are three settings, so finding three different names rules out repeats and strays.
+  start = setting(words, "start=") else fail Problem.bad_schedule
+  count = setting(words, "count=") else fail Problem.bad_schedule
+  pace = if setting(words, "interval=") is some(interval) {
+    read_interval(interval, unit) else fail Problem.bad_interval
+  } else if setting(words, "rate=") is some(rate) {
+    read_rate(rate) else fail Problem.bad_rate
+  } else {
+    fail Problem.bad_schedule
+  }
+
+  Schedule {
+    start: unit.read(start) else fail Problem.bad_start,
+    pace,
+    count: read_count(count) else fail Problem.bad_count,
+  }
+}
+
+fn setting(words: [Str], prefix: Str) -> Text? {
+  for word in words {
+    if word.strip_prefix(prefix) is some(value) { return value }
+  }
+
+  none
+}
+
+fn read_count(text: Str) -> Positive? { Positive.of(try text.to_int()) }
+
+fn read_interval(text: Str, unit: Unit) -> Pace? {
+  Pace { requests: 1, period: try Positive.of(try unit.read(text)) }
+}
+
+// A rate's billionths are the number of requests in a billion seconds.
+fn read_rate(text: Str) -> Pace? {
+  rate = try Billionths.read(text)
+  Pace { requests: try Positive.of(rate.units), period: 1_000_000_000 * Unit.s.nanos }
+}
+
+fn read_columns(line: Str, unit: Unit) -> Layout {
+  match line.split(',').map(name => name.trim()) {
+    ["sent", "finished"] => Layout { unit, has_slots: false }
+    ["slot", "sent", "finished"] => Layout { unit, has_slots: true }
+    else => fail Problem.bad_columns
+  }
+}
+
+fn add_request(edit trace: Trace, layout: Layout, line: Str) {
+  (slot, times) = if layout.has_slots { cut_slot(line) } else { (none, line) }
+  request = read_request(times, layout.unit)
+  match edit trace {
+    // Slots alone don't make a schedule.
+    :unscheduled(requests) => requests.push(request)
+    :scheduled(scheduled) => {
+      scheduled.add(slot else panic("a scheduled trace has slots"), request) catch error {
+        fail match error {
+          :outside_schedule => Problem.outside_schedule
+          :already_used => Problem.slot_already_used
+        }
+      }
+    }
+  }
+}
+
+// Returns the first cell as a slot, and the rest of the line.
+fn cut_slot(line: Str) -> (Slot?, Str) {
+  (cell, some(rest)) = line.cut(',') else fail Problem.wrong_cell_count
+  if not rest.contains(",") { fail Problem.wrong_cell_count }
+  number = cell.trim().to_int() else fail Problem.bad_slot
+  slot = Slot.of(number) else fail Problem.bad_slot
+  (slot, rest)
+}
+
+fn read_request(cells: Str, unit: Unit) -> Request {
+  (first, some(second)) = cells.cut(',') else fail Problem.wrong_cell_count
+  if second.contains(",") { fail Problem.wrong_cell_count }
+  sent = unit.read(first.trim()) else fail Problem.bad_sent
+  finished = unit.read(second.trim()) else fail Problem.bad_finished
+  if finished < sent { fail Problem.finished_too_soon }
+  Request { sent, finished }
+}

@@ -1,0 +1,91 @@
+import tasks
+
+fn parse(text: [u8]) -> Trace {
+  var parser = Parser()
+  for line in text.split('\n') { parser.add_line(line) }
+  parser.finish()
+}
+
+fn schedule_of(settings: Str) -> Schedule {
+  :scheduled(trace) =
+    parse("unit ms\nschedule {settings}\nslot,sent,finished") else panic("a schedule was declared")
+  trace.schedule
+}
+
+const scheduled_header = "unit ns\nschedule start=0 interval=10 count=3\nslot,sent,finished\n"
+
+test "comments, blank lines and spaces around cells are skipped" {
+  expect parse("# worker 1\n\nunit us\n sent , finished\n  # warm\n1.5 , 2\r\n")
+    == :unscheduled([Request { sent: 1_500, finished: 2_000 }])
+}
+
+test "neither slots nor a commented-out schedule make a schedule" {
+  expect parse("unit ns\n# schedule start=0 interval=1 count=9\nslot,sent,finished\n0,5,6")
+    == :unscheduled([Request { sent: 5, finished: 6 }])
+}
+
+test "a schedule gives an interval or a rate, with its settings in any order" {
+  expect schedule_of("start=2 interval=0.5 count=7")
+    == Schedule { start: 2_000_000, pace: Pace { requests: 1, period: 500_000 }, count: 7 }
+  expect schedule_of("count=7 rate=3 start=0").due(3) == 1_000_000_000
+  expect schedule_of("rate=0.25 start=0 count=7").due(1) == 4_000_000_000
+}
+
+test "scheduled requests keep their slots, in whatever order they come" {
+  :scheduled(trace) = parse(scheduled_header + "2,20,21\n0,1,30") else panic("it has a schedule")
+  expect trace.requests == Map.of_pairs([
+    (Slot(0), Request { sent: 1, finished: 30 }),
+    (Slot(2), Request { sent: 20, finished: 21 }),
+  ])
+}
+
+test "a schedule that's incomplete or ambiguous is refused" {
+  settings = each(
+    "",
+    "start=0 count=3",
+    "interval=1 count=3",
+    "start=0 interval=1",
+    "start=0 interval=1 rate=1",
+    "start=0 interval=1 rate=1 count=3",
+    "start=0 start=1 count=3",
+    "start=0 every=1 count=3",
+  )
+  expect schedule_of(settings) fails :bad_schedule
+}
+
+test "a schedule's numbers are checked" {
+  expect schedule_of("start=-1 interval=1 count=3") fails :bad_start
+  expect schedule_of("start=0 interval={each("0", "-1", "1e-7")} count=3") fails :bad_interval
+  expect schedule_of("start=0 rate={each("0", "-1", "5/s", "1e10")} count=3") fails :bad_rate
+  expect schedule_of("start=0 interval=1 count={each("0", "1.5", "")}") fails :bad_count
+}
+
+test "a header that's missing or out of order is refused" {
+  expect parse(
+    each("", "unit ms", "unit ms\nschedule start=0 rate=1 count=1")
+  ) fails :ends_in_header
+  expect parse(each("sent,finished", "unit hours", "unit ms ms")) fails :bad_unit
+  expect parse("unit ms\n{each("1,2", "finished,sent", "unit ms")}") fails :bad_columns
+  expect parse("unit ms\nschedule start=0 rate=1 count=1\nsent,finished") fails :needs_slots
+  expect parse("unit ms\nsent,finished\nschedule start=0 rate=1 count=1") fails :wrong_cell_count
+}
+
+test "a bad request is refused" {
+  expect parse(scheduled_header + each("0", "0.5,1", "0,1,2,3")) fails :wrong_cell_count
+  expect parse(scheduled_header + each("-1,1,2", "x,1,2", ",1,2")) fails :bad_slot
+  expect parse(scheduled_header + "0,-1,2") fails :bad_sent
+  expect parse(scheduled_header + "0,1,") fails :bad_finished
+  expect parse(scheduled_header + "0,2,1") fails :finished_too_soon
+  expect parse(scheduled_header + "3,30,31") fails :outside_schedule
+  expect parse(scheduled_header + "1,10,11\n1,12,13") fails :slot_already_used
+  expect parse(concat([scheduled_header, [0xff]])) fails :not_utf8
+}
+
+test "damaged input is read or refused, and never hangs or panics" (position: u16, new_byte: u8?) {
+  var input = concat(["# a\n", scheduled_header, "0,0,15\n2,20,21\n"])
+  index = Int(position) % input.size
+  if new_byte is some(byte) { input[index] = byte } else { input.truncate(index) }
+  tasks.isolated(limits: tasks.Limits { cpu: :total(1s), memory: 1 << 28 }, () => {
+    _ = parse(input) catch Problem(_) {}
+  })
+}
