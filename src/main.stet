@@ -6,16 +6,23 @@ import ./parser { Parser, Problem }
 import ./percentiles { Percent }
 import ./report { Report }
 import ./trace { Trace }
+import ./units { Unit }
 
 const default_percents: List<Percent> = [50, 90, 99, 99.9, 100]
 
 // Prints latency percentiles from load test traces, one for each worker. Traces that declare a
 // schedule are corrected for coordinated omission.
-data Options { traces: TraceFiles }
+data Options {
+  traces: TraceFiles,
+  percents: List<Percent>,  // a percentile to print, in place of 50, 90, 99, 99.9 and 100
+  unit: Unit = :ms,         // the unit of the report
+}
 
 type TraceFiles = List<cli.File> where it.size > 0
 
-Options is cli.Cli { traces as "TRACE" }
+Options is cli.Cli {
+  traces as "TRACE", percents as "-p --percentile PERCENT", unit as "-u --unit"
+}
 
 // The ways that a run can fail. Each one holds the message for the user.
 type Failure = invalid_trace(Text) | read_failed(Text) | write_failed(Text)
@@ -38,9 +45,9 @@ fn read_trace(file: cli.File) -> Trace {
 }
 
 fn run(options: Options) {
-  var report = Report(default_percents)
+  var report = Report(if options.percents.is_empty() { default_percents } else { options.percents })
   for file in options.traces { report.add(file.text(), read_trace(file)) }
-  io.with_stdout(print => print(report.render(:ms))) catch error {
+  io.with_stdout(print => print(report.render(options.unit))) catch error {
     fail Failure.write_failed("the output is incomplete: {error.text()}")
   }
 }

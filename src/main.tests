@@ -32,6 +32,25 @@ test "traces in different units are pooled into one report" with scenarios {
   })
 }
 
+test "options choose the percentiles and the unit" with scenarios {
+  with_tool(() => {
+    expect run_command("-p 66.67 --percentile 10 --unit us unpaced").stdout.ends_with("""
+        percentile   raw (us)
+        p66.67      2,100.000
+        p10         1,800.000
+
+      """)
+  })
+}
+
+test "a percentile or a unit that makes no sense is refused" with scenarios {
+  option = each("-p 0", "-p 100.5", "-p -1", "-p 99.9999999", "-p high", "-u hours")
+  with_tool(() => {
+    result = run_command("{option} paced")
+    expect result.exit_code == 2 and result.stdout == ""
+  })
+}
+
 test "one bad trace gives an error with its place, and no figures" with scenarios {
   with_tool(() => {
     write_file("bad", "# comment\nunit ms\nsent,finished\n\n5,4\n")
