@@ -25,7 +25,7 @@ Options is cli.Cli {
 }
 
 // The ways that a run can fail. Each one holds the message for the user.
-type Failure = invalid_trace(Text) | read_failed(Text) | write_failed(Text)
+type Failure = invalid_trace(Text) | repeated_trace(Text) | read_failed(Text) | write_failed(Text)
 
 fn read_trace(file: cli.File) -> Trace {
   var parser = Parser(), line_number = 0
@@ -44,7 +44,23 @@ fn read_trace(file: cli.File) -> Trace {
   }
 }
 
+// A file that's named twice, as by overlapping wildcards, would count double in the pool.
+fn refuse_repeats(files: [cli.File]) {
+  var names = Map<(Int, Int), Text>()
+  for file in files {
+    found = io.stat(file.path()) catch error { fail Failure.read_failed(error.unquoted()) }
+    stat = found else continue  // Reading it will report that it's missing.
+    identity = (stat.device, stat.inode)
+    if names.get(identity) is some(earlier) {
+      fail Failure.repeated_trace("{file.text()}: this file was already given, as {earlier}")
+    }
+
+    names[identity] = file.text()
+  }
+}
+
 fn run(options: Options) {
+  refuse_repeats(options.traces)
   var report = Report(if options.percents.is_empty() { default_percents } else { options.percents })
   for file in options.traces { report.add(file.text(), read_trace(file)) }
   io.with_stdout(print => print(report.render(options.unit))) catch error {
@@ -61,7 +77,7 @@ fn main() -> u8 {
   run(options) catch failure {
     return match failure {
       :invalid_trace(message) => report_error(1, message)
-      :read_failed(message) => report_error(2, message)
+      :repeated_trace(message) | :read_failed(message) => report_error(2, message)
       :write_failed(message) => report_error(3, message)
     }
   }

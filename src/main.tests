@@ -61,6 +61,15 @@ test "one bad trace gives an error with its place, and no figures" with scenario
   })
 }
 
+test "a file can't be pooled twice, but two workers may have equal traces" with scenarios {
+  with_tool(() => {
+    expect run_command("paced unpaced ./paced")
+      == refusal(2, "./paced: this file was already given, as paced")
+    write_file("twin", paced)
+    expect run_command("paced twin").stdout.contains("18 requests sent")
+  })
+}
+
 test "a trace saved on Windows is read" with scenarios {
   with_tool(() => {
     write_file("windows", "\u{feff}unit ms\r\nsent,finished\r\n1,3")

@@ -27,6 +27,10 @@ expect_text out 'max           30.000          35.000'
 cat trace | expect_exit 0 "$PROGRAM" /dev/stdin
 expect_text out 'max           30.000          35.000'
 
+ln -s trace link
+expect_exit 2 "$PROGRAM" trace link
+expect_text err 'link: this file was already given, as trace'
+
 echo '1,45,46' >> trace
 expect_exit 1 "$PROGRAM" trace
 expect_text err 'trace:6: an earlier request has the same slot'
