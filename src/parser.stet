@@ -29,9 +29,23 @@ data Layout { unit: Unit, has_slots: Bool }
 
 pub type Parser { stage: Stage }
 
-pub fn Parser.new() -> Parser { Parser { stage: :start } }
+spec fn Parser.has_schedule(self) -> Bool {
+  @stage is :after_schedule(_, _) | :in_requests(_, :scheduled(_))
+}
+
+pub fn Parser.new() -> Parser {
+  claim not result.has_schedule()
+
+  Parser { stage: :start }
+}
 
 pub fn Parser.add_line(edit self, bytes: [u8]) {
+  // A schedule only comes from a line that declares one, and is never dropped.
+  claim @has_schedule() == old @has_schedule()
+    or (@has_schedule()
+      and bytes.utf8() is some(declared)
+      and declared.trim().starts_with("schedule"))
+
   text = bytes.utf8() else fail Problem.not_utf8
   line = text.trim()
   if line.is_empty() or line.starts_with("#") { return }
@@ -53,6 +67,8 @@ pub fn Parser.add_line(edit self, bytes: [u8]) {
 }
 
 pub fn Parser.finish(take self) -> Trace {
+  claim if succeeds { (result is :scheduled(_)) == old @has_schedule() }
+
   :in_requests(_, trace) = take @stage else fail Problem.ends_in_header
   trace
 }
