@@ -19,3 +19,14 @@
    workers' percentiles.
 6. A scheduled request that was never sent is always reported, and is never given a made-up latency.
 7. If a trace can't be read in full, I get an error that says where, and no figures.
+
+## Other rules
+- A file that's given twice, under any name, is refused. Two files with equal contents are two
+  workers.
+- With one trace there's no pooled section, since it would be the same.
+- In a trace with no schedule, slots have to be whole numbers from 0, but are otherwise ignored, and
+  may repeat.
+- A trace may have no requests. Its raw and corrected percentiles are shown as `-`.
+- A due time that falls between two nanoseconds is rounded down.
+- Percentiles are printed in the order asked for. Each is above 0 and at most 100, with up to six
+  decimal places, and 100 is labeled `max`.
