@@ -1,5 +1,6 @@
 // These tests run the real main on a simulated machine.
 import server/scenarios { CommandResult, run_command, start_command, write_file }
+import ./model { Worker }
 
 const paced: [u8] = embed "../examples/paced.trace"
 const unpaced: [u8] = embed "../examples/unpaced.trace"
@@ -92,88 +93,14 @@ test "a reader that goes away ends the tool with 141" with scenarios {
   })
 }
 
-// The model below works out the whole report from the words of README.md, and calls none of the
-// program's code. Its numbers are small, so that ties, early sends and gaps are all common.
-type Small = Int where 0 <= it <= 30
-
-data ModelRequest { sent: Small, took: Small }
-
-// Each slot has a request, or none if it was never sent.
-data ModelWorker { is_scheduled: Bool, start: Small, interval: Small, slots: List<ModelRequest?> }
-  where interval > 0, slots.size > 0
-
-// Lists the requests backward, since their order mustn't matter.
-fn ModelWorker.trace_text(self) -> Text {
-  var text = "unit ns\n"
-  if @is_scheduled {
-    text.add("schedule start={@start} interval={@interval} count={@slots.size}\n")
-  }
-
-  text.add("slot,sent,finished\n")
-  for slot, used in reverse @slots {
-    if used is some(request) {
-      text.add("{slot},{request.sent},{request.sent + request.took}\n")
-    }
-  }
-
-  text
-}
-
-// Tries each time in turn, until enough requests have finished within it.
-fn model_percentile(latencies: [Int], total: Int, percent: Int, if_missing: Str) -> Text {
-  for time in 0..=60 {
-    finished = latencies.count(latency => latency <= time)
-    if finished > 0 and finished * 100 >= percent * total { return "{time}" }
-  }
-
-  if_missing
-}
-
-// A section's line of counts and its line for `percent`, with single spaces between words.
-fn model_lines(workers: [ModelWorker], percent: Int) -> List<Text> {
-  var raw = List<Int>(), corrected = List<Int>(), unsent = 0
-  for worker in workers {
-    for slot, used in worker.slots {
-      if used is some(request) {
-        delay = if worker.is_scheduled {
-          request.sent - worker.start - slot * worker.interval
-        } else {
-          0
-        }
-
-        raw.push(request.took)
-        corrected.push(request.took + max(delay, 0))
-      } else if worker.is_scheduled {
-        unsent += 1
-      }
-    }
-  }
-
-  var counts = "{raw.size.with_noun("request")} sent"
-  var figures = "p{percent} {model_percentile(raw, raw.size, percent, "-")}"
-  if workers.any(worker => worker.is_scheduled) {
-    counts.add(", {unsent.with_commas()} scheduled but never sent")
-    figures.add(" {model_percentile(corrected, raw.size, percent, "-")}")
-  }
-
-  if unsent > 0 {
-    figures.add(" {model_percentile(corrected, raw.size + unsent, percent, "never")}")
-  }
-
-  ["{counts}.", figures]
-}
-
 type ModelPercent = Int where 1 <= it <= 99
 
-test "every count and figure matches a simple model" (
-  first: ModelWorker,
-  others: List<ModelWorker>,
+test "every line of the report matches a simple model" (
+  first: Worker,
+  others: List<Worker>,
   percent: ModelPercent,
 ) with scenarios {
   workers = [first] + others
-  var expected = if others.is_empty() { List<Text>() } else { model_lines(workers, percent) }
-  for worker in workers { expected.append(model_lines([worker], percent)) }
-
   with_tool(() => {
     var arguments = "-u ns -p {percent}"
     for index, worker in workers {
@@ -182,12 +109,8 @@ test "every count and figure matches a simple model" (
     }
 
     result = run_command(arguments)
-    lines = result.stdout.lines().map(line => line.words().list().join(" "))
-    expect result.exit_code == 0
-    expect lines.filter(line => line.starts_with("p{percent} ") or line.get(0) is some('0'..='9'))
-      == expected
-    expect lines.count(line => line.starts_with("Not corrected:"))
-      == workers.count(worker => not worker.is_scheduled)
-        + Int(workers.size > 1 and workers.all(worker => not worker.is_scheduled))
+    expect result.exit_code == 0 and result.stderr == ""
+    expect result.stdout.lines().map(line => line.words().list().join(" "))
+      == model.report(workers, percent)
   })
 }

@@ -68,6 +68,24 @@ test "the pool is corrected if every trace has a schedule, and not if none has" 
   expect not report_of([closed_loop, closed_loop]).contains("corrected (ns)")
 }
 
+test "a partly corrected pool counts the requests of every trace that has no schedule" {
+  busy: Trace = :unscheduled(List.filled(3, Request { sent: 0, finished: 7 }))
+  expect report_of([closed_loop, scheduled(1, [(0, 3)]), busy]).lines()[2]
+    == "  Partly corrected: no schedule was declared for 4 requests in 2 traces, pooled as measured."
+}
+
+test "the pool counts the early sends of every trace" {
+  early = scheduled(2, [(0, 3), (8, 9)])
+  expect report_of([early, closed_loop, early]).lines()[3]
+    == "  Sent early, and so measured from the send: 2 requests."
+}
+
+test "never-sent requests are explained only if there are some" {
+  on_time = scheduled(1, [(0, 3)])
+  expect not report_of([on_time, each(on_time, closed_loop)]).contains("with unsent")
+  expect report_of([on_time, scheduled(2, [(0, 3)])]).ends_with(unsent_legend)
+}
+
 test "workers that sent nothing are reported, however much they meant to send" {
   silent = scheduled(Int.max_value(), [])
   lines = report_of([silent, silent, silent]).lines()
