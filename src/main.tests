@@ -1,6 +1,6 @@
 // These tests run the real main on a simulated machine.
 import server/scenarios { CommandResult, run_command, start_command, write_file }
-import ./model { Worker }
+import ./model
 
 const paced: [u8] = embed "../examples/paced.trace"
 const unpaced: [u8] = embed "../examples/unpaced.trace"
@@ -93,24 +93,11 @@ test "a reader that goes away ends the tool with 141" with scenarios {
   })
 }
 
-type ModelPercent = Int where 1 <= it <= 99
-
-test "every line of the report matches a simple model" (
-  first: Worker,
-  others: List<Worker>,
-  percent: ModelPercent,
-) with scenarios {
-  workers = [first] + others
+test "every line of the report matches a simple model" (run: model.Run) with scenarios {
   with_tool(() => {
-    var arguments = "-u ns -p {percent}"
-    for index, worker in workers {
-      write_file("w{index}", worker.trace_text())
-      arguments.add(" w{index}")
-    }
-
-    result = run_command(arguments)
+    for index, worker in run.workers { write_file("w{index}", run.trace_text(worker)) }
+    result = run_command(run.arguments())
     expect result.exit_code == 0 and result.stderr == ""
-    expect result.stdout.lines().map(line => line.words().list().join(" "))
-      == model.report(workers, percent)
+    expect result.stdout.lines().map(line => line.words().list().join(" ")) == run.report()
   })
 }

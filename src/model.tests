@@ -1,43 +1,125 @@
 // A slow, plain model of the whole report. It's written from the words of README.md, and calls none
-// of the program's code. Its numbers are small, so that ties, early sends and gaps are all common.
-pub type Small = Int where 0 <= it <= 30
+// of the program's code. Times are a few ticks long, so that ties, early sends and gaps are common.
+pub type Ticks = Int where 0 <= it <= 30
+pub type PositiveTicks = Int where 1 <= it <= 30
 
-pub data Request { sent: Small, took: Small }
+// A tick is 10 to this power nanoseconds, so it's anything from a nanosecond to a second.
+pub type TickDigits = Int where 0 <= it <= 9
+
+// `digits` is how many zeros the unit has, as a number of nanoseconds.
+pub table Unit | digits: Int {
+  ns           | 0
+  us           | 3
+  ms           | 6
+  s            | 9
+}
+
+// A rate is in requests for each 100 ticks, so its due times often fall between two nanoseconds.
+pub type Pace = interval(PositiveTicks) | rate(Rate)
+pub type Rate = Int where 1 <= it <= 300
+
+pub data Schedule { start: Ticks, pace: Pace }
+pub data Request { sent: Ticks, took: Ticks }
 
 // Each slot has a request, or none if it was never sent.
-pub data Worker { is_scheduled: Bool, start: Small, interval: Small, slots: List<Request?> }
-  where interval > 0, slots.size > 0
+pub data Worker {
+  unit: Unit,
+  counts_from_1970: Bool,
+  schedule: Schedule?,
+  lists_slots: Bool,  // A worker with a schedule always does.
+  slots: List<Request?>,
+} where slots.size > 0
+
+// `just_above` adds the smallest step, which changes the rank wherever a share comes out exact.
+pub type Percent = whole(WholePercent) | just_above(WholePercent) | millionths(Millionths) | max
+pub type WholePercent = Int where 1 <= it <= 99
+pub type Millionths = Int where 1 <= it <= 100_000_000
+
+// One use of the command. Its traces are the files w0, w1 and so on.
+pub data Run {
+  tick_digits: TickDigits,
+  unit: Unit?,
+  percents: List<Percent>,
+  workers: List<Worker>,
+} where workers.size > 0
+
+fn Percent.in_millionths(self) -> Int {
+  match self {
+    :whole(percent) => percent * 1_000_000
+    :just_above(percent) => percent * 1_000_000 + 1
+    :millionths(millionths) => millionths
+    :max => 100_000_000
+  }
+}
+
+// Writes `number` divided by 10 to the power of `places`, with no needless zeros.
+fn decimal(number: Int, places: Int) -> Text {
+  whole = number / 10.pow(places)
+  fraction = number % 10.pow(places)
+  if fraction == 0 { return "{whole}" }
+  "{whole}.{fraction.zero_pad(places)}".without_trailing_zeros()
+}
+
+fn Run.nanos(self, ticks: Int) -> Int { ticks * 10.pow(@tick_digits) }
+
+pub fn Run.arguments(self) -> Text {
+  var words = @percents.map(percent => "-p {decimal(percent.in_millionths(), 6)}")
+  if @unit is some(unit) { words.push("-u {unit.name}") }
+  for index in 0..@workers.size { words.push("w{index}") }
+  words.join(" ")
+}
+
+fn Run.clock_reading(self, worker: Worker, ticks: Int) -> Text {
+  origin = if worker.counts_from_1970 { 1_800_000_000_123_456_789 } else { 0 }
+  decimal(origin + @nanos(ticks), worker.unit.digits)
+}
 
 // Lists the requests backward, since their order mustn't matter.
-pub fn Worker.trace_text(self) -> Text {
-  var text = "unit ns\n"
-  if @is_scheduled {
-    text.add("schedule start={@start} interval={@interval} count={@slots.size}\n")
+pub fn Run.trace_text(self, worker: Worker) -> Text {
+  var text = "unit {worker.unit.name}\n"
+  if worker.schedule is some(schedule) {
+    pace = match schedule.pace {
+      :interval(ticks) => "interval={decimal(@nanos(ticks), worker.unit.digits)}"
+      :rate(rate) => "rate={decimal(rate * 10.pow(9 - @tick_digits), 2)}"
+    }
+
+    start = @clock_reading(worker, schedule.start)
+    text.add("schedule start={start} {pace} count={worker.slots.size}\n")
   }
 
-  text.add("slot,sent,finished\n")
-  for slot, used in reverse @slots {
-    if used is some(request) {
-      text.add("{slot},{request.sent},{request.sent + request.took}\n")
-    }
+  has_slots = worker.lists_slots or worker.schedule is not none
+  text.add(if has_slots { "slot,sent,finished\n" } else { "sent,finished\n" })
+  for slot, used in reverse worker.slots {
+    request = used else continue
+    if has_slots { text.add("{slot},") }
+    text.add("{@clock_reading(worker, request.sent)},")
+    text.add("{@clock_reading(worker, request.sent + request.took)}\n")
   }
 
   text
 }
 
-// What some workers did, taken together.
+fn Run.due(self, schedule: Schedule, slot: Int) -> Int {
+  @nanos(schedule.start) + match schedule.pace {
+    :interval(ticks) => @nanos(slot * ticks)
+    :rate(rate) => @nanos(slot * 100) / rate
+  }
+}
+
+// What some workers did, taken together. The latencies are in nanoseconds.
 data Totals { raw: List<Int> = [], corrected: List<Int> = [], unsent: Int = 0, early: Int = 0 }
 
-fn totals_of(workers: [Worker]) -> Totals {
+fn Run.totals(self, workers: [Worker]) -> Totals {
   var totals = Totals {}
   for worker in workers {
     for slot, used in worker.slots {
       if used is some(request) {
-        due = if worker.is_scheduled { worker.start + slot * worker.interval } else { request.sent }
-        totals.raw.push(request.took)
-        totals.corrected.push(request.took + max(request.sent - due, 0))
-        if request.sent < due { totals.early += 1 }
-      } else if worker.is_scheduled {
+        sent = @nanos(request.sent)
+        due = if worker.schedule is some(schedule) { @due(schedule, slot) } else { sent }
+        totals.raw.push(@nanos(request.took))
+        totals.corrected.push(@nanos(request.took) + max(sent - due, 0))
+        if sent < due { totals.early += 1 }
+      } else if worker.schedule is not none {
         totals.unsent += 1
       }
     }
@@ -46,17 +128,10 @@ fn totals_of(workers: [Worker]) -> Totals {
   totals
 }
 
-// The shortest of the latencies within which enough of `total` requests finished.
-fn percentile(latencies: [Int], total: Int, percent: Int) -> Text? {
-  enough =
-    latencies.filter(time => latencies.count(other => other <= time) * 100 >= percent * total)
-  "{try enough.min()}"
-}
-
-fn notes(workers: [Worker]) -> List<Text> {
-  totals = totals_of(workers)
+fn Run.notes(self, workers: [Worker]) -> List<Text> {
+  totals = @totals(workers)
   sent = "{totals.raw.size.with_noun("request")} sent"
-  unscheduled = workers.filter(worker => not worker.is_scheduled)
+  unscheduled = workers.filter(worker => worker.schedule is none)
   if unscheduled.size == workers.size {
     return ["{sent}.", "Not corrected: no schedule was declared, so latencies stay as measured."]
   }
@@ -65,7 +140,7 @@ fn notes(workers: [Worker]) -> List<Text> {
   if unscheduled.is_empty() {
     lines.push("Corrected: latencies run from when each request was due.")
   } else {
-    requests = totals_of(unscheduled).raw.size.with_noun("request")
+    requests = @totals(unscheduled).raw.size.with_noun("request")
     traces = unscheduled.size.with_noun("trace")
     lines.push(
       "Partly corrected: no schedule was declared for {requests} in {traces}, pooled as measured."
@@ -79,36 +154,66 @@ fn notes(workers: [Worker]) -> List<Text> {
   lines
 }
 
-fn figures(workers: [Worker], percent: Int) -> List<Text> {
-  Totals { raw, corrected, unsent, .. } = totals_of(workers)
-  var headings = "percentile raw (ns)"
-  var row = "p{percent} {percentile(raw, raw.size, percent) else "-"}"
-  if workers.any(worker => worker.is_scheduled) {
-    headings.add(" corrected (ns)")
-    row.add(" {percentile(corrected, raw.size, percent) else "-"}")
-  }
+// The shortest of the latencies within which enough of `total` requests finished.
+fn percentile(latencies: [Int], total: Int, millionths: Int, unit: Unit) -> Text? {
+  enough = latencies.filter(time => {
+    latencies.count(other => other <= time) * 100_000_000 >= millionths * total
+  })
 
-  if unsent > 0 {
-    headings.add(" with unsent (ns)")
-    row.add(" {percentile(corrected, raw.size + unsent, percent) else "never"}")
-  }
-
-  [headings, row]
+  shortest = try enough.min()
+  if unit is :ns { return shortest.with_commas() }
+  thousandths = (shortest * 1000).ceil_div(10.pow(unit.digits))
+  "{(thousandths / 1000).with_commas()}.{(thousandths % 1000).zero_pad(3)}"
 }
 
-fn section(title: Text, workers: [Worker], percent: Int) -> List<Text> {
-  [title] + notes(workers) + [""] + figures(workers, percent)
+const usual_percents: List<Percent> = [
+  :whole(50),
+  :whole(90),
+  :whole(99),
+  :millionths(99_900_000),
+  :max,
+]
+
+fn Run.figures(self, workers: [Worker]) -> List<Text> {
+  Totals { raw, corrected, unsent, .. } = @totals(workers)
+  unit = @unit else :ms
+  is_corrected = workers.any(worker => worker.schedule is not none)
+  var headings = "percentile raw ({unit.name})"
+  if is_corrected { headings.add(" corrected ({unit.name})") }
+  if unsent > 0 { headings.add(" with unsent ({unit.name})") }
+
+  var lines: List<Text> = [headings]
+  for percent in if @percents.is_empty() { usual_percents } else { @percents } {
+    share = percent.in_millionths()
+    var row: Text = if share == 100_000_000 { "max" } else { "p{decimal(share, 6)}" }
+    row.add(" {percentile(raw, raw.size, share, unit) else "-"}")
+    if is_corrected {
+      row.add(" {percentile(corrected, raw.size, share, unit) else "-"}")
+    }
+
+    if unsent > 0 {
+      row.add(" {percentile(corrected, raw.size + unsent, share, unit) else "never"}")
+    }
+
+    lines.push(row)
+  }
+
+  lines
 }
 
-// The report's lines, with single spaces between words. The traces are named w0, w1 and so on.
-pub fn report(workers: [Worker], percent: Int) -> List<Text> {
+fn Run.section(self, title: Text, workers: [Worker]) -> List<Text> {
+  [title] + @notes(workers) + [""] + @figures(workers)
+}
+
+// The report's lines, with single spaces between words.
+pub fn Run.report(self) -> List<Text> {
   var blocks = List<List<Text>>()
-  if workers.size > 1 {
-    blocks.push(section("All {workers.size} traces, pooled", workers, percent))
+  if @workers.size > 1 {
+    blocks.push(@section("All {@workers.size} traces, pooled", @workers))
   }
 
-  for index, worker in workers { blocks.push(section("Trace w{index}", [worker], percent)) }
-  if totals_of(workers).unsent > 0 {
+  for index, worker in @workers { blocks.push(@section("Trace w{index}", [worker])) }
+  if @totals(@workers).unsent > 0 {
     blocks.push([
       `A request that was never sent has no latency, so "raw" and "corrected" leave it out, and may`,
       `look too good. "with unsent" is "corrected" with each one counted as never finishing.`,
