@@ -1,5 +1,6 @@
 // These tests run the real main on a simulated machine.
-import server/scenarios { CommandResult, run_command, start_command, write_file }
+import sim
+import server/scenarios { CommandResult, main_host, run_command, start_command, write_file }
 import ./model
 
 const paced: [u8] = embed "../examples/paced.trace"
@@ -59,6 +60,75 @@ test "one bad trace gives an error with its place, and no figures" with scenario
     expect run_command("paced bad") == refusal(1, "bad:5: the request finished before it was sent")
     expect run_command("paced empty") == refusal(1, "empty: the trace ends before its column names")
     expect run_command("paced missing") == refusal(2, "missing: no such file or folder")
+  })
+}
+
+// The header has 32 bytes and each request has 16, so every read stops at the end of a line, and
+// what came before a failure looks like a whole trace.
+fn long_trace(requests: Size) -> Text {
+  "unit ns\nsent,finished\n# padding\n" + "1000000,2000000\n".repeat(requests)
+}
+
+test "a disk error at any point of a trace gives an error that names it, and no figures"
+    with scenarios {
+  with_tool(() => {
+    write_file("long", long_trace(2000))
+    whole = run_command("paced long")
+    expect whole.stdout.contains("2,009 requests sent")
+
+    // Each run lets one more call through, until a run ends before its fault.
+    var results = List<CommandResult>()
+    loop {
+      main_host().edit_disk(disk => { disk.failing_calls = [results.size] })
+      result = run_command("paced long")
+      if main_host().edit_disk(disk => not disk.failing_calls.is_empty()) {
+        expect result == whole
+        break
+      }
+
+      results.push(result)
+    }
+
+    // Both files are looked up, and then both are read.
+    results.dedup()
+    expect results == ["paced", "long", "paced", "long"].map(
+      name => refusal(2, "{name}: the system reported an error")
+    )
+  })
+}
+
+test "a trace that's cut short while it's being read is refused" with scenarios {
+  with_tool(() => {
+    write_file("long", long_trace(1000))
+    short = run_command("long")
+    write_file("long", long_trace(2000))
+    whole = run_command("long")
+
+    var results = List<CommandResult>()
+    loop {
+      write_file("long", long_trace(2000))
+      (result, cut) = sim.pause_at_file_operation(
+        results.size + 1,
+        1m,
+        () => run_command("long"),
+        _ => write_file("long", long_trace(1000)),
+      )
+
+      results.push(result)
+      if cut is none { break }
+    }
+
+    // The cut came before the file was opened, while it was being read, or after that.
+    results.dedup()
+    expect results == [short, refusal(2, "long: it's busy"), whole]
+  })
+}
+
+test "a bad line far into a trace gives its number, and no figures" with scenarios {
+  with_tool(() => {
+    write_file("long", long_trace(2000) + each("1000", "1000\n1,2\n"))
+    expect run_command("paced long")
+      == refusal(1, "long:2004: expected a request, with one value for each column")
   })
 }
 
