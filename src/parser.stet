@@ -1,4 +1,6 @@
 // Reads the trace format, which README.md describes, a line at a time.
+part grammar
+
 import ./trace { Pace, Positive, Request, Schedule, ScheduledTrace, Slot, Trace }
 import ./units { Billionths, Nanos, Unit }
 
@@ -28,12 +30,14 @@ type Stage = start | after_unit(Unit) | after_schedule(Unit, Schedule) | in_requ
 data Layout { unit: Unit, has_slots: Bool }
 
 pub type Parser { stage: Stage }
+  claim if @stage is :in_requests(layout, :scheduled(_)) { layout.has_slots }
 
 spec fn Parser.has_schedule(self) -> Bool {
   @stage is :after_schedule(_, _) | :in_requests(_, :scheduled(_))
 }
 
 pub fn Parser.new() -> Parser {
+  claim result.stage is :start
   claim not result.has_schedule()
 
   Parser { stage: :start }
@@ -45,6 +49,24 @@ pub fn Parser.add_line(edit self, bytes: [u8]) {
     or (@has_schedule()
       and bytes.utf8() is some(declared)
       and declared.trim().starts_with("schedule"))
+
+  claim if fails or is_skipped(bytes) { identical(self, old self) }
+
+  // A trace begins with no requests. From then on, each line adds its own and changes nothing else.
+  claim if old @stage is not :in_requests(_, _) and @stage is :in_requests(_, trace) {
+    trace.requests() == []
+  }
+
+  claim if succeeds and not is_skipped(bytes) and old @stage is :in_requests(layout, before) {
+    @stage is :in_requests(same_layout, after)
+      and same_layout == layout
+      and adds_request(before, after, layout, bytes.trim())
+  }
+
+  // A request is accepted exactly when it's valid.
+  claim if not is_skipped(bytes) and old @stage is :in_requests(layout, before) {
+    succeeds == (bytes.utf8() is not none and is_valid_request(bytes.trim(), layout, before))
+  }
 
   text = bytes.utf8() else fail Problem.not_utf8
   line = text.trim()
@@ -68,6 +90,9 @@ pub fn Parser.add_line(edit self, bytes: [u8]) {
 
 pub fn Parser.finish(take self) -> Trace {
   claim if succeeds { (result is :scheduled(_)) == old @has_schedule() }
+  claim if succeeds {
+    old @stage is :in_requests(_, read_so_far) and identical(result, read_so_far)
+  }
 
   :in_requests(_, trace) = take @stage else fail Problem.ends_in_header
   trace
@@ -129,6 +154,15 @@ fn read_columns(line: Str, unit: Unit) -> Layout {
 }
 
 fn add_request(edit trace: Trace, layout: Layout, line: Str) {
+  proved require if trace is :scheduled(_) { layout.has_slots }
+  claim succeeds == is_valid_request(line, layout, old trace)
+  claim if succeeds {
+    adds_request(old trace, trace, layout, line)
+  } else {
+    identical(trace, old trace)
+  }
+
+  proof parts_three(line, ',')
   (slot, times) = if layout.has_slots { cut_slot(line) } else { (none, line) }
   request = read_request(times, layout.unit)
   match edit trace {

@@ -24,6 +24,23 @@ pub fn Schedule.due(self, slot: Slot) -> i128 {
 
 pub type Trace = unscheduled(List<Request>) | scheduled(ScheduledTrace)
 
+pub spec fn Trace.schedule(self) -> Schedule? {
+  if self is :scheduled(scheduled) { scheduled.schedule } else { none }
+}
+
+// The requests that were sent, in the order that they were listed.
+pub spec fn Trace.requests(self) -> [Request] {
+  match self {
+    :unscheduled(requests) => requests
+    :scheduled(scheduled) => scheduled.requests.values()
+  }
+}
+
+// The slot of each of those requests, if there's a schedule.
+pub spec fn Trace.slots(self) -> [Slot] {
+  if self is :scheduled(scheduled) { scheduled.requests.keys() } else { [] }
+}
+
 pub type ScheduledTrace {
   pub readonly schedule: Schedule,
   pub readonly requests: Map<Slot, Request>,

@@ -1,0 +1,42 @@
+// What each line of a trace means. The parser's claims hold its code to these definitions.
+part of parser
+
+// Whether a line is blank or a comment.
+spec fn is_skipped(bytes: [u8]) -> Bool { bytes.trim().size == 0 or bytes.trim().starts_with("#") }
+
+spec fn time_in(cell: [u8], unit: Unit) -> Nanos? { unit.read(try cell.trim().utf8()) }
+
+// A request's line has a cell for each column, and the last two are its times.
+spec fn request_in(line: [u8], layout: Layout) -> Request? {
+  cells = line.parts(',')
+  if cells.size != (if layout.has_slots { 3 } else { 2 }) { return none }
+  sent = try time_in(cells[cells.size - 2], layout.unit)
+  finished = try time_in(cells[cells.size - 1], layout.unit)
+  if sent <= finished { Request { sent, finished } } else { none }
+}
+
+spec fn slot_in(line: [u8]) -> Slot? {
+  number = try parsed_int(line.parts(',')[0].trim())
+  if 0 <= number <= Int.max_value() { number } else { none }
+}
+
+// Whether `line` is a request that `trace` has room for.
+spec fn is_valid_request(line: [u8], layout: Layout, trace: Trace) -> Bool {
+  request_in(line, layout) is not none
+    and if layout.has_slots {
+      slot_in(line) is some(slot)
+        and if trace.schedule() is some(schedule) {
+          slot < schedule.count and not trace.slots().has(slot)
+        }
+    }
+}
+
+// Whether `after` is `before` with the request on `line` added at its end.
+spec fn adds_request(before: Trace, after: Trace, layout: Layout, line: [u8]) -> Bool {
+  request_in(line, layout) is some(request)
+    and after.requests() == before.requests() + [request]
+    and after.schedule() == before.schedule()
+    and if after is :scheduled(_) {
+      slot_in(line) is some(slot) and after.slots() == before.slots() + [slot]
+    }
+}
