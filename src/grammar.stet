@@ -4,6 +4,45 @@ part of parser
 // Whether a line is blank or a comment.
 spec fn is_skipped(bytes: [u8]) -> Bool { bytes.trim().size == 0 or bytes.trim().starts_with("#") }
 
+spec fn declares_unit(line: [u8], unit: Unit) -> Bool {
+  line.word_list() is ["unit", name] and name == unit.name
+}
+
+// What follows `prefix` in the first word that begins with it.
+spec fn setting_in(line: [u8], prefix: [u8]) -> Str? {
+  word = try line.word_list().first_where(each => each.starts_with(prefix))
+  word[prefix.size..].utf8()
+}
+
+spec fn declares_schedule(line: [u8], unit: Unit, schedule: Schedule) -> Bool {
+  line.word_list() is ["schedule", _, _, _]
+    and setting_in(line, "start=") is some(start)
+    and unit.read(start) == schedule.start
+    and setting_in(line, "count=") is some(count)
+    and parsed_int(count) == schedule.count
+    and declares_pace(line, unit, schedule.pace)
+}
+
+// An interval is in the trace's unit, but a rate is always for a second.
+spec fn declares_pace(line: [u8], unit: Unit, pace: Pace) -> Bool {
+  if setting_in(line, "interval=") is some(interval) {
+    unit.read(interval) is some(nanos) and pace.period == pace.requests * nanos
+  } else {
+    setting_in(line, "rate=") is some(text)
+      and Billionths.read(text) is some(rate)
+      and pace.period * rate.units == pace.requests * 1_000_000_000 * 1_000_000_000
+  }
+}
+
+spec fn names_columns(line: [u8], layout: Layout) -> Bool {
+  names = line.parts(',').map(name => name.trim())
+  if layout.has_slots {
+    names is ["slot", "sent", "finished"]
+  } else {
+    names is ["sent", "finished"]
+  }
+}
+
 spec fn time_in(cell: [u8], unit: Unit) -> Nanos? { unit.read(try cell.trim().utf8()) }
 
 // A request's line has a cell for each column, and the last two are its times.

@@ -32,9 +32,23 @@ data Layout { unit: Unit, has_slots: Bool }
 pub type Parser { stage: Stage }
   claim if @stage is :in_requests(layout, :scheduled(_)) { layout.has_slots }
 
-spec fn Parser.has_schedule(self) -> Bool {
-  @stage is :after_schedule(_, _) | :in_requests(_, :scheduled(_))
+spec fn Parser.unit(self) -> Unit? {
+  match @stage {
+    :start => none
+    :after_unit(unit) | :after_schedule(unit, _) => unit
+    :in_requests(layout, _) => layout.unit
+  }
 }
+
+spec fn Parser.schedule(self) -> Schedule? {
+  match @stage {
+    :start | :after_unit(_) => none
+    :after_schedule(_, schedule) => schedule
+    :in_requests(_, trace) => trace.schedule()
+  }
+}
+
+spec fn Parser.has_schedule(self) -> Bool { @schedule() is not none }
 
 pub fn Parser.new() -> Parser {
   claim result.stage is :start
@@ -52,11 +66,25 @@ pub fn Parser.add_line(edit self, bytes: [u8]) {
 
   claim if fails or is_skipped(bytes) { identical(self, old self) }
 
-  // A trace begins with no requests. From then on, each line adds its own and changes nothing else.
-  claim if old @stage is not :in_requests(_, _) and @stage is :in_requests(_, trace) {
-    trace.requests() == []
+  // The unit and the schedule stay as they were declared.
+  claim if old @unit() is some(unit) { @unit() == unit }
+  claim if old @schedule() is some(schedule) { @schedule() == schedule }
+
+  // No line of the header is ignored, and each sets just what it says.
+  claim if succeeds and not is_skipped(bytes) and old @stage is not :in_requests(_, _) {
+    match @stage {
+      :start => false
+      :after_unit(unit) => old @stage is :start and declares_unit(bytes.trim(), unit)
+      :after_schedule(unit, schedule) =>
+        old @stage is :after_unit(_) and declares_schedule(bytes.trim(), unit, schedule)
+      :in_requests(layout, trace) => old @stage is not :start
+        and names_columns(bytes.trim(), layout)
+        and trace.schedule() == old @schedule()
+        and trace.requests() == []
+    }
   }
 
+  // After the header, each line adds its own request and changes nothing else.
   claim if succeeds and not is_skipped(bytes) and old @stage is :in_requests(layout, before) {
     @stage is :in_requests(same_layout, after)
       and same_layout == layout
@@ -90,8 +118,10 @@ pub fn Parser.add_line(edit self, bytes: [u8]) {
 
 pub fn Parser.finish(take self) -> Trace {
   claim if succeeds { (result is :scheduled(_)) == old @has_schedule() }
-  claim if succeeds {
-    old @stage is :in_requests(_, read_so_far) and identical(result, read_so_far)
+  claim if old @stage is :in_requests(_, read_so_far) {
+    succeeds and identical(result, read_so_far)
+  } else {
+    fails
   }
 
   :in_requests(_, trace) = take @stage else fail Problem.ends_in_header
@@ -104,6 +134,8 @@ fn read_unit(line: Str) -> Unit {
 }
 
 fn read_schedule(line: Str, unit: Unit) -> Schedule {
+  claim if succeeds { declares_schedule(line, unit, result) }
+
   words = line.words().list()
   ["schedule", _, _, _] = words else fail Problem.bad_schedule
 
