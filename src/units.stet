@@ -22,6 +22,13 @@ pub type Billionths = Decimal(9)
 // Reads a decimal number of this unit exactly. It's none if it's negative, too large, or finer than
 // a nanosecond.
 pub fn Unit.read(self, text: Str) -> Nanos? {
+  // A time that's written out to the nanosecond is read as just that time.
+  claim every time: Nanos {
+    every places in 0..=9 {
+      if pow10(places) == @nanos and text == fixed_point_text(time, places) { result == time }
+    }
+  }
+
   nanos = match self {
     :ns => Whole.read(text)?.units
     :us => Thousandths.read(text)?.units

@@ -6,6 +6,15 @@ test "times are read exactly in each unit" {
   expect Unit.s.read("9223372036.854775807") == Int.max_value()
 }
 
+test "a time is the same however it's spelled" (time: Nanos) {
+  (unit, places) = each((Unit.us, 3), (Unit.ms, 6), (Unit.s, 9))
+  full = "{time / 10.pow(places)}.{(time % 10.pow(places)).zero_pad(places)}"
+  expect unit.read(full.without_trailing_zeros()) == time
+  expect unit.read("0{full}0") == time
+  expect unit.read("{time}e-{places}") == time
+  expect unit.read("{full}1") is none
+}
+
 test "a time that can't be held exactly is refused" {
   expect Unit.s.read(each("", "-1", "nan", "inf", "1s", "0.0000000001", "9223372036.854775808"))
     is none
