@@ -13,28 +13,38 @@ pub type Latencies {
   // Correction never makes a request look faster than it was.
   claim every index in 0..@raw.size { @raw[index] <= @corrected[index] }
 
-pub fn measure(trace: Trace) -> Latencies {
-  // Without a schedule, nothing is corrected and nothing is missing.
-  claim if trace is :unscheduled(requests) {
-    result.raw == requests.map(request => request.finished - request.sent)
-      and result.corrected == result.raw
-      and result.never_sent == 0
-      and result.sent_early == 0
-  }
+pub spec fn raw_latencies(trace: Trace) -> [Nanos] {
+  trace.requests().map(request => request.finished - request.sent)
+}
 
-  // With one, each request that was sent has one latency of each kind, and the rest are counted.
-  claim if trace is :scheduled(scheduled) {
-    schedule = scheduled.schedule
-    entries = scheduled.requests.entry_list()
-    result.raw.size == entries.size
-      and result.never_sent == schedule.count - entries.size
-      and result.sent_early == entries.count(entry => entry.value.sent < schedule.due(entry.key))
-      and every index, entry in entries {
-        result.raw[index] == entry.value.finished - entry.value.sent
-          and result.corrected[index]
-            == entry.value.finished - min(schedule.due(entry.key), entry.value.sent)
-      }
-  }
+// Without a schedule, nothing is corrected, missing or early.
+pub spec fn corrected_latencies(trace: Trace) -> [Nanos] {
+  :scheduled(scheduled) = trace else return raw_latencies(trace)
+  scheduled.requests.entry_list().map(entry => {
+    entry.value.finished - min(scheduled.schedule.due(entry.key), entry.value.sent)
+  })
+}
+
+pub spec fn count_never_sent(trace: Trace) -> Int {
+  if trace.schedule() is some(schedule) { schedule.count - trace.requests().size } else { 0 }
+}
+
+pub spec fn count_sent_early(trace: Trace) -> Int {
+  :scheduled(scheduled) = trace else return 0
+  scheduled.requests.entry_list()
+    .count(entry => entry.value.sent < scheduled.schedule.due(entry.key))
+}
+
+// Each request that was sent has one latency of each kind, and the rest are counted.
+pub spec fn measures(latencies: Latencies, trace: Trace) -> Bool {
+  latencies.raw == raw_latencies(trace)
+    and latencies.corrected == corrected_latencies(trace)
+    and latencies.never_sent == count_never_sent(trace)
+    and latencies.sent_early == count_sent_early(trace)
+}
+
+pub fn measure(trace: Trace) -> Latencies {
+  claim measures(result, trace)
 
   match trace {
     :unscheduled(requests) => {

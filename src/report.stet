@@ -1,9 +1,14 @@
 // Lays out the report: a section for all the requests pooled, and then one for each trace.
+part proofs/report
+
 import printf
 import unicode
-import ./latencies { Latencies, measure }
+import ./latencies {
+  Latencies, corrected_latencies, count_never_sent, count_sent_early, measure, measures,
+  raw_latencies,
+}
 import ./percentiles { Percent }
-import ./summary { Row, Summary, summarize, summarize_overall }
+import ./summary { Row, Summary, never_flatters, summarize, summarize_overall, summarizes }
 import ./trace { Trace }
 import ./units { Nanos, Unit }
 
@@ -12,14 +17,53 @@ type Correction = full | partial(traces: Int, requests: Int) | not_corrected
 
 data Section { title: Text, correction: Correction, summary: Summary }
 
+// Whether `correction` is the truth about which of `traces` declared a schedule.
+spec fn labels(correction: Correction, traces: [Trace]) -> Bool {
+  unscheduled = traces.filter(trace => trace.schedule() is none)
+  match correction {
+    :full => unscheduled.size == 0
+    :not_corrected => unscheduled.size == traces.size
+    :partial(count, requests) => 0 < unscheduled.size < traces.size
+      and count == unscheduled.size
+      and requests == unscheduled.sum(trace => trace.requests().size)
+  }
+}
+
+// Whether `section` is about all the requests of `traces`, with each counted once.
+spec fn describes(section: Section, traces: [Trace], percents: [Percent]) -> Bool {
+  labels(section.correction, traces)
+    and summarizes(
+      section.summary,
+      percents,
+      traces.flat_map(trace => raw_latencies(trace)),
+      traces.flat_map(trace => corrected_latencies(trace)),
+      traces.sum(trace => count_never_sent(trace)),
+    )
+    and section.summary.sent_early == traces.sum(trace => count_sent_early(trace))
+    and every row in section.summary.rows { never_flatters(row) }
+}
+
 // It keeps each trace's latencies and not the trace, which is several times as large.
-pub type Report { percents: List<Percent>, sections: List<Section>, workers: List<Latencies> }
+pub type Report {
+  pub readonly percents: List<Percent>,
+  pub readonly traces: ProofOnly<List<Trace>>,
+  sections: List<Section>,
+  workers: List<Latencies>,
+}
+  claim @sections.size == @traces.size and @workers.size == @traces.size
+  claim every index, trace in @traces { measures(@workers[index], trace) }
+  claim every index, trace in @traces { describes(@sections[index], [trace], @percents) }
 
 pub fn Report.new(take percents: List<Percent>) -> Report {
-  Report { percents, sections: [], workers: [] }
+  claim result.traces == [] and result.percents == old percents
+
+  Report { percents, traces: proof_only([]), sections: [], workers: [] }
 }
 
 pub fn Report.add(edit self, name: Str, trace: Trace) {
+  claim identical(@traces, old @traces + [trace])
+  claim @percents == old @percents
+
   latencies = measure(trace)
   @sections.push(Section {
     title: "Trace {printf.replace_control_chars(name)}",
@@ -28,6 +72,7 @@ pub fn Report.add(edit self, name: Str, trace: Trace) {
   })
 
   @workers.push(latencies)
+  @traces = proof_only(@traces + [trace])
 }
 
 pub fn Report.render(self, unit: Unit) -> Text {
@@ -44,6 +89,10 @@ const unsent_legend = """
   """
 
 fn Report.overall(self) -> Section {
+  claim describes(result, @traces, @percents)
+
+  proof workers_add_up(@workers, @traces)
+  proof uncorrected_sections_add_up(@sections, @traces)
   as_measured = @sections.filter(section => section.correction is :not_corrected)
   correction: Correction = if as_measured.is_empty() {
     :full
