@@ -15,7 +15,9 @@ import ./units { Nanos, Unit }
 // How much of a section had a schedule to be corrected against.
 type Correction = full | partial(traces: Int, requests: Int) | not_corrected
 
-data Section { title: Text, correction: Correction, summary: Summary }
+type Section { title: Text, correction: Correction, summary: Summary }
+  // An uncorrected section has no place for never-sent requests, so it mustn't have any.
+  claim if @correction is :not_corrected { @summary.never_sent == 0 }
 
 // Whether `correction` is the truth about which of `traces` declared a schedule.
 spec fn labels(correction: Correction, traces: [Trace]) -> Bool {
@@ -76,10 +78,29 @@ pub fn Report.add(edit self, name: Str, trace: Trace) {
 }
 
 pub fn Report.render(self, unit: Unit) -> Text {
-  sections = if @sections.size > 1 { [@overall()] + @sections } else { @sections }
+  // The text is those sections in order, and then the legend if any request was never sent.
+  claim result
+    == (
+      @outline().map(section => section.render(unit))
+        + if @traces.any(trace => count_never_sent(trace) > 0) { [unsent_legend] } else { [] }
+    ).join("\n")
+
+  sections = @outline()
   var blocks = sections.map(section => section.render(unit))
   if sections.any(section => section.summary.never_sent > 0) { blocks.push(unsent_legend) }
   blocks.join("\n")
+}
+
+fn Report.outline(self) -> List<Section> {
+  // The pool comes first if there are several traces, and then each has a section of its own.
+  spec pools = Int(@traces.size > 1)
+  claim result.size == pools + @traces.size
+  claim if @traces.size > 1 { describes(result[0], @traces, @percents) }
+  claim every index, trace in @traces { describes(result[pools + index], [trace], @percents) }
+  claim result.any(section => section.summary.never_sent > 0)
+    == @traces.any(trace => count_never_sent(trace) > 0)
+
+  if @sections.size > 1 { [@overall()] + @sections } else { @sections }
 }
 
 const unsent_legend = """
@@ -110,6 +131,8 @@ fn Report.overall(self) -> Section {
 }
 
 fn Section.render(self, unit: Unit) -> Text {
+  claim result.starts_with("{@title}\n".bytes + @notes().flat_map(note => "  {note}\n".bytes))
+
   var text = "{@title}\n"
   for line in @notes() { text.add("  {line}\n") }
   text.add("\n")
@@ -118,6 +141,19 @@ fn Section.render(self, unit: Unit) -> Text {
 }
 
 fn Section.notes(self) -> List<Text> {
+  claim result.size == if @summary.sent_early > 0 { 3 } else { 2 }
+
+  // Requests that were never sent are always counted.
+  claim if @summary.never_sent > 0 {
+    result[0].ends_with(", {@summary.never_sent.text().with_commas()} scheduled but never sent.")
+  }
+
+  claim result[1].starts_with(match @correction {
+    :full => "Corrected:"
+    :partial(_, _) => "Partly corrected:"
+    :not_corrected => "Not corrected:"
+  })
+
   var counts = "{@summary.sent.with_noun("request")} sent"
   if @correction is not :not_corrected {
     counts.add(", {@summary.never_sent.text().with_commas()} scheduled but never sent")
@@ -157,6 +193,10 @@ fn Column.figure(self, row: Row) -> Nanos? {
 }
 
 fn Section.columns(self) -> List<Column> {
+  claim result.has(:raw)
+  claim result.has(:corrected) == (@correction is not :not_corrected)
+  claim result.has(:with_unsent) == (@summary.never_sent > 0)
+
   if @correction is :not_corrected { return [:raw] }
   if @summary.never_sent == 0 { [:raw, :corrected] } else { [:raw, :corrected, :with_unsent] }
 }
