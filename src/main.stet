@@ -28,6 +28,14 @@ Options is cli.Cli {
 type Failure = invalid_trace(Text) | repeated_trace(Text) | read_failed(Text) | write_failed(Text)
 
 fn read_trace(file: cli.File) -> Trace {
+  // It only gives a trace if the file was read to its end, and no line was refused.
+  claim if succeeds {
+    io.Reader.each_line returned _
+      and Parser.add_line never failed
+      and last Parser.finish returned trace
+      and identical(trace, result)
+  }
+
   var parser = Parser(), line_number = 0
   io.reader(file.path()).each_line(line => {
     line_number += 1
@@ -59,10 +67,55 @@ fn refuse_repeats(files: [cli.File]) {
   }
 }
 
+fn read_report(files: [cli.File], percents: [Percent]) -> Report {
+  // Each file is read once, in order, and the report has just the traces that were read.
+  claim before read_trace(file) {
+    read_trace.calls.size < files.size and identical(file, files[read_trace.calls.size])
+  }
+
+  claim if succeeds {
+    read_trace.calls.size == files.size and has_traces_read(result)
+  }
+
+  claim if succeeds { result.percents == percents }
+
+  var report = Report(percents)
+  for index, file in files {
+    invariant read_trace.calls.size == index and has_traces_read(report)
+    invariant report.percents == percents
+
+    report.add(file.text(), read_trace(file))
+  }
+
+  report
+}
+
+spec fn has_traces_read(report: Report) -> Bool {
+  report.traces.size == read_trace.calls.size and every index, call in read_trace.calls {
+    call.result is some(trace) and identical(trace, report.traces[index])
+  }
+}
+
+fn Options.chosen_percents(self) -> List<Percent> {
+  if @percents.is_empty() { default_percents } else { @percents }
+}
+
 fn run(options: Options) {
+  // Nothing is printed until every trace has been read.
+  claim before io.with_stdout(_) { read_report returned _ }
+  claim never uses Stdout except [io.with_stdout]
+
+  // What's printed is the report on the files that were named, and nothing else.
+  claim if succeeds {
+    any read_report(files, percents) returned report {
+      identical(files, options.traces)
+        and percents == options.chosen_percents()
+        and io.printed() == report.render(options.unit)
+    }
+  }
+
   refuse_repeats(options.traces)
-  var report = Report(if options.percents.is_empty() { default_percents } else { options.percents })
-  for file in options.traces { report.add(file.text(), read_trace(file)) }
+  report = read_report(options.traces, options.chosen_percents())
   io.with_stdout(print => print(report.render(options.unit))) catch error {
     fail Failure.write_failed("the output is incomplete: {error.text()}")
   }
@@ -73,6 +126,11 @@ fn report_error(exit_code: u8, message: Str) -> u8 {
 }
 
 fn main() -> u8 {
+  claim run.calls.size <= 1
+  claim never uses Stdout except [run, cli.read, cli.report]
+  claim never uses files except [files.read]
+  claim if run failed _ { result != 0 }
+
   options = cli.read<Options>("latency-corrector") catch error { return cli.report(error) }
   run(options) catch failure {
     return match failure {
