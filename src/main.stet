@@ -82,7 +82,6 @@ fn read_report(files: [cli.File], percents: [Percent]) -> Report {
   var report = Report(percents)
   for index, file in files {
     invariant read_trace.calls.size == index and has_traces_read(report)
-    invariant report.percents == percents
 
     report.add(file.text(), read_trace(file))
   }
