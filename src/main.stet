@@ -125,10 +125,18 @@ fn report_error(exit_code: u8, message: Str) -> u8 {
 }
 
 fn main() -> u8 {
+  // Only `run` prints figures. It gets the command line's options, and is called at most once.
+  claim before run(given) {
+    last cli.read<Options> returned parsed and identical(given, parsed)
+  }
+
   claim run.calls.size <= 1
   claim never uses Stdout except [run, cli.read, cli.report]
   claim never uses files except [files.read]
+
+  // Exit code 0 means that the report was printed, unless the command line asked for help.
   claim if run failed _ { result != 0 }
+  claim result != 0 or run returned _ or cli.read<Options> failed _
 
   options = cli.read<Options>("latency-corrector") catch error { return cli.report(error) }
   run(options) catch failure {

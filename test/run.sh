@@ -31,6 +31,10 @@ ln -s trace link
 expect_exit 2 "$PROGRAM" trace link
 expect_text err 'link: this file was already given, as trace'
 
+ln trace hard_link
+expect_exit 2 "$PROGRAM" trace hard_link
+expect_text err 'hard_link: this file was already given, as trace'
+
 echo '1,45,46' >> trace
 expect_exit 1 "$PROGRAM" trace
 expect_text err 'trace:6: an earlier request has the same slot'
