@@ -7,6 +7,11 @@
 - **What does "corrected" mean for a mix of scheduled and unscheduled workers?** For now the overall
   corrected figures pool every request, with the unscheduled ones as measured, and the report says
   how many of those there are.
+- **Should a trace have to show that it's complete?** The format has no end marker, so a trace that
+  was cut off before the run, or is still being written, can pass for a whole one. Its lost lines go
+  unnoticed, or with a schedule count as never sent, and a last line cut from `0,45` to `0,4` gives
+  too low a latency. For now it's read as it stands, since requiring an end marker or a final
+  newline would refuse traces that are valid today.
 
 ## Rules that must always hold
 1. A scheduled request's corrected latency runs from when it should have gone out, or from when it
@@ -23,6 +28,7 @@
 ## Other rules
 - A file that's given twice, under any name, is refused. Two files with equal contents are two
   workers.
+- A trace that gets shorter while it's being read is refused as busy, with exit code 2.
 - With one trace there's no pooled section, since it would be the same.
 - In a trace with no schedule, slots have to be whole numbers from 0, but are otherwise ignored, and
   may repeat.

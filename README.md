@@ -56,20 +56,49 @@ took about 6 seconds and 1.1 GB.
 
 ## What's proved, and what's tested
 
-Proved, for the traces as they were read:
+**Proved of each line that the parser is given:**
 
-- Each request has the raw and the corrected latency defined above, and with no schedule they're
-  the same.
+- The unit, the schedule and the columns are those that their lines declare, and they stay so. A
+  schedule only comes from a line that begins with `schedule`.
+- After the column names, a line is accepted exactly when it's valid. Each request's line adds just
+  that request, and keeps the earlier ones. A blank line, a comment or a refused line changes
+  nothing.
+- A time that's written with all its places, down to the nanosecond, is read exactly.
+
+Only tested: opening the file, splitting it into lines and passing each to the parser, other
+spellings of a time (such as `1.5` or `1e-3`), which times are refused, accepting a valid header,
+and the error messages.
+
+**Proved of the figures, for the traces as they were read:**
+
+- Each request has the raw and the corrected latency defined above, and with no schedule they're the
+  same.
 - Each percentile, in all three columns, meets the definition above.
-- The overall percentiles are those of all the workers' individual requests, each counted once.
+- Each trace has a section of its own, and reaches the pool exactly once. The overall percentiles
+  are those of all the workers' individual requests.
 - A corrected percentile is never below the raw one, nor one with unsent below the corrected one.
 - A schedule's sent and never-sent requests add up to its count.
-- Rounding for display only goes up, and by less than the last digit.
 
-It's also proved that the parser finds a schedule only if a line begins with `schedule`.
+**Proved of the command:**
 
-Only tested: reading a trace's numbers and refusing bad lines, the command line, and the report,
-which includes passing each trace on to be measured and pooled, placing the figures and wording the
-notes. The tests compare the whole command with a simple model on generated traces, and run two
-million requests through the built program. Overflows and indexes that aren't proved safe are
-checked at run time.
+- It reads one trace for each file that's named, and prints no figures unless every read finished
+  with no error and no refused line.
+- If it exits with 0, other than for help, it printed the report on just those traces: the pool's
+  section if there are several, and then each trace's.
+- A section's notes say "Corrected" if all its traces declared a schedule, "Not corrected" if none
+  did, and otherwise "Partly corrected". They give the count of never-sent requests if there are
+  any.
+- The legend on never-sent requests is printed exactly when there are some.
+
+The proofs stop at a section's table. The choice of its columns is proved, and so is the rounding
+for display, which only goes up, and by less than the last digit. Writing the figures out and
+placing them is only tested. So are the titles, the rest of the notes' words and numbers, parsing
+the command line, the usual percentiles, refusing a repeated file, which exit code a failure gets,
+and that a valid run succeeds.
+
+The tests compare every line of the report with a simple model, on generated runs with intervals and
+rates, mixed units and any percentiles. They fail the disk at each call, cut a trace short while
+it's being read, and run two million requests through the built program.
+
+The claims are about runs that don't panic or run out of memory. Overflows and indexes that aren't
+proved safe are checked at run time.
