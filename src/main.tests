@@ -14,6 +14,13 @@ fn refusal(exit_code: u8, message: Str) -> CommandResult {
   CommandResult { exit_code, stderr: "latency-corrector: {message}\n" }
 }
 
+fn cut_off(name: Str, line_number: Int) -> CommandResult {
+  refusal(
+    1,
+    "{name}:{line_number}: the line has no line ending, so the trace may have been cut off",
+  )
+}
+
 test "traces in different units are pooled into one report" with scenarios {
   with_tool(() => {
     result = run_command("paced unpaced")
@@ -129,6 +136,14 @@ test "a bad line far into a trace gives its number, and no figures" with scenari
     write_file("long", long_trace(2000) + each("1000", "1000\n1,2\n"))
     expect run_command("paced long")
       == refusal(1, "long:2004: expected a request, with one value for each column")
+  })
+}
+
+test "a last line that was cut off isn't read as a faster request" with scenarios {
+  with_tool(() => {
+    // The last request finished at 1.950, so it took 950 ms and not 0.
+    write_file("cut", "unit s\nsent,finished\n0.0,0.002\n1.0,1.")
+    expect run_command("cut") == cut_off("cut", line_number: 4)
   })
 }
 
