@@ -147,6 +147,22 @@ test "a last line that was cut off isn't read as a faster request" with scenario
   })
 }
 
+test "a trace that's cut off anywhere inside a line gives that line's number, and no figures" (
+  run: model.Run,
+  choice: Size,
+  is_windows: Bool,
+) with scenarios {
+  ending = if is_windows { "\r\n" } else { "\n" }
+  lines = "# A worker\n{run.trace_text(run.workers[0])}".lines().map(line => "{line}{ending}")
+  index = choice % lines.size
+  with_tool(() => {
+    for kept in 1..lines[index].size {
+      write_file("cut", lines[..index].join("") + lines[index].first_bytes(kept))
+      expect run_command("paced cut") == cut_off("cut", line_number: index + 1)
+    }
+  })
+}
+
 test "a file can't be pooled twice, but two workers may have equal traces" with scenarios {
   with_tool(() => {
     expect run_command("paced unpaced ./paced")
