@@ -42,6 +42,8 @@ took about 6 seconds and 1.1 GB.
 4. Each request has a line, in any order. No two share a slot of a schedule, and a slot with no line
    was never sent. List a request that failed or timed out too, with the time when the worker gave
    up as its finish.
+5. Every line ends with LF or CR LF, even the last. Otherwise the trace is refused, since it may have
+   been cut off partway through a number.
 
 ## Figures
 

@@ -7,8 +7,10 @@ import ./percentiles { Percent }
 import ./report { Report }
 import ./trace { Trace }
 import ./units { Unit }
+import ./whole_lines { CutOff, for_each_line }
 
 const default_percents: List<Percent> = [50, 90, 99, 99.9, 100]
+const cut_off_message = "the line has no line ending, so the trace may have been cut off"
 
 // Prints latency percentiles from load test traces, one for each worker. Traces that declare a
 // schedule are corrected for coordinated omission.
@@ -30,19 +32,20 @@ type Failure = invalid_trace(Text) | repeated_trace(Text) | read_failed(Text) | 
 fn read_trace(file: cli.File) -> Trace {
   // It only gives a trace if the file was read to its end, and no line was refused.
   claim if succeeds {
-    io.Reader.each_line returned _
+    for_each_line returned _
       and Parser.add_line never failed
       and last Parser.finish returned trace
       and identical(trace, result)
   }
 
   var parser = Parser(), line_number = 0
-  io.reader(file.path()).each_line(line => {
+  for_each_line(file.path(), line => {
     line_number += 1
     parser.add_line(line)
   }) catch error {
     fail match error {
       Problem(problem) => Failure.invalid_trace("{file.text()}:{line_number}: {problem.message}")
+      CutOff(cut) => Failure.invalid_trace("{file.text()}:{cut.line_number}: {cut_off_message}")
       io.Error(reason) => Failure.read_failed(reason.unquoted())
     }
   }

@@ -133,7 +133,7 @@ test "a trace that's cut short while it's being read is refused" with scenarios 
 
 test "a bad line far into a trace gives its number, and no figures" with scenarios {
   with_tool(() => {
-    write_file("long", long_trace(2000) + each("1000", "1000\n1,2\n"))
+    write_file("long", long_trace(2000) + each("1000\n", "1000\n1,2\n"))
     expect run_command("paced long")
       == refusal(1, "long:2004: expected a request, with one value for each column")
   })
@@ -174,7 +174,7 @@ test "a file can't be pooled twice, but two workers may have equal traces" with 
 
 test "a trace saved on Windows is read" with scenarios {
   with_tool(() => {
-    write_file("windows", "\u{feff}unit ms\r\nsent,finished\r\n1,3")
+    write_file("windows", "\u{feff}unit ms\r\nsent,finished\r\n1,3\r\n")
     expect run_command("windows").stdout.contains("max            2.000\n")
   })
 }

@@ -27,6 +27,10 @@ expect_text out 'max           30.000          35.000'
 cat trace | expect_exit 0 "$PROGRAM" /dev/stdin
 expect_text out 'max           30.000          35.000'
 
+# If its writer dies partway through a line, the pipe just ends.
+printf 'unit ms\nsent,finished\n0,4' | expect_exit 1 "$PROGRAM" /dev/stdin
+expect_text err '/dev/stdin:3: the line has no line ending'
+
 ln -s trace link
 expect_exit 2 "$PROGRAM" trace link
 expect_text err 'link: this file was already given, as trace'

@@ -1,0 +1,33 @@
+// Reads a file by lines, and fails if there's a sign that they aren't the whole of it.
+import io
+import streams { LineReader }
+import system
+
+const byte_order_mark = "\u{feff}"
+
+// The file ends partway through this line. What's left of a request can still look like one, but
+// with too early a finish.
+pub data CutOff { line_number: Size }
+
+// Passes on each line, without its LF or CR LF or the file's byte-order mark.
+pub fn for_each_line<E>(path: Path, handle: fn([u8]) fails E) {
+  // It only succeeds if it read to the end of the file.
+  claim if succeeds {
+    last io.Reader.next returned none and io.Reader.next never failed
+  }
+
+  var input = io.reader(path), lines = LineReader(system.no_limit)
+  var unread = List<u8>(), ended = false
+  while not ended {
+    if input.next() is some(chunk) { unread.extend(chunk) } else { ended = true }
+    while lines.next_from_buffer(edit unread, ended) catch _ { panic("lines have no limit") } {
+      handle(whole_line(lines))
+    }
+  }
+}
+
+fn whole_line(lines: LineReader) -> [u8] {
+  if not lines.line_with_ending().ends_with("\n") { fail CutOff { line_number: lines.number } }
+  line = lines.line()
+  if lines.number == 1 { line.strip_prefix(byte_order_mark) else line } else { line }
+}
