@@ -131,6 +131,21 @@ test "a trace that's cut short while it's being read is refused" with scenarios 
   })
 }
 
+test "a trace that's overwritten while it's being read isn't mixed with the new one"
+    with scenarios {
+  with_tool(() => {
+    write_file("long", long_trace(20_000))
+    (result, _) = sim.pause_at_file_operation(
+      8,  // This is one of its reads.
+      1m,
+      () => run_command("-p 1 -p 99 long"),
+      _ => write_file("long", long_trace(20_000).replace("2000000", "9000000")),
+    )
+
+    expect result == refusal(2, "long: it has changed since it was read")
+  })
+}
+
 test "a bad line far into a trace gives its number, and no figures" with scenarios {
   with_tool(() => {
     write_file("long", long_trace(2000) + each("1000\n", "1000\n1,2\n"))
