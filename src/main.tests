@@ -104,30 +104,53 @@ test "a disk error at any point of a trace gives an error that names it, and no 
   })
 }
 
+// Changes the file `long` at each of a run's file operations in turn, and lists how the runs ended,
+// with equal neighbors as one.
+fn results_if_changed(before: Text, after: Text) -> List<CommandResult> {
+  var results = List<CommandResult>()
+  loop {
+    write_file("long", before)
+    (result, change) = sim.pause_at_file_operation(
+      results.size + 1,
+      1m,
+      () => run_command("long"),
+      _ => write_file("long", after),
+    )
+
+    results.push(result)
+    if change is none { break }
+  }
+
+  results.dedup()
+  results
+}
+
+fn result_of(trace: Text) -> CommandResult {
+  write_file("long", trace)
+  run_command("long")
+}
+
 test "a trace that's cut short while it's being read is refused" with scenarios {
+  (whole, short) = (long_trace(2000), long_trace(1000))
   with_tool(() => {
-    write_file("long", long_trace(1000))
-    short = run_command("long")
-    write_file("long", long_trace(2000))
-    whole = run_command("long")
-
-    var results = List<CommandResult>()
-    loop {
-      write_file("long", long_trace(2000))
-      (result, cut) = sim.pause_at_file_operation(
-        results.size + 1,
-        1m,
-        () => run_command("long"),
-        _ => write_file("long", long_trace(1000)),
-      )
-
-      results.push(result)
-      if cut is none { break }
-    }
-
     // The cut came before the file was opened, while it was being read, or after that.
-    results.dedup()
-    expect results == [short, refusal(2, "long: it's busy"), whole]
+    expect results_if_changed(whole, short)
+      == [result_of(short), refusal(2, "long: it's busy"), result_of(whole)]
+  })
+}
+
+test "a trace that grows or is overwritten is reported as it was, as it is, or not at all"
+    with scenarios {
+  before = long_trace(2000)
+  after = each(
+    before + "1000000,9000000\n",
+    before.replace("2000000", "9000000"),
+    long_trace(3000).replace("2000000", "9000000"),
+  )
+
+  with_tool(() => {
+    expect results_if_changed(before, after)
+      == [result_of(after), refusal(2, "long: it has changed since it was read"), result_of(before)]
   })
 }
 
