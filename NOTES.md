@@ -28,7 +28,8 @@
 ## Other rules
 - A file that's given twice, under any name, is refused. Two files with equal contents are two
   workers.
-- A trace that gets shorter while it's being read is refused as busy, with exit code 2.
+- A file whose size or modification time changes while it's being read is refused, with exit code 2.
+  That includes one that a worker is still adding to. A pipe is read until its writer closes it.
 - With one trace there's no pooled section, since it would be the same.
 - In a trace with no schedule, slots have to be whole numbers from 0, but are otherwise ignored, and
   may repeat.

@@ -125,6 +125,8 @@ fn results_if_changed(before: Text, after: Text) -> List<CommandResult> {
   results
 }
 
+fn changed() -> CommandResult { refusal(2, "long: it has changed since it was read") }
+
 fn result_of(trace: Text) -> CommandResult {
   write_file("long", trace)
   run_command("long")
@@ -133,9 +135,10 @@ fn result_of(trace: Text) -> CommandResult {
 test "a trace that's cut short while it's being read is refused" with scenarios {
   (whole, short) = (long_trace(2000), long_trace(1000))
   with_tool(() => {
-    // The cut came before the file was opened, while it was being read, or after that.
+    // The cut came before the file was opened, just before its reads, among them, just after them,
+    // or after it was checked for changes.
     expect results_if_changed(whole, short)
-      == [result_of(short), refusal(2, "long: it's busy"), result_of(whole)]
+      == [result_of(short), changed(), refusal(2, "long: it's busy"), changed(), result_of(whole)]
   })
 }
 
@@ -149,8 +152,7 @@ test "a trace that grows or is overwritten is reported as it was, as it is, or n
   )
 
   with_tool(() => {
-    expect results_if_changed(before, after)
-      == [result_of(after), refusal(2, "long: it has changed since it was read"), result_of(before)]
+    expect results_if_changed(before, after) == [result_of(after), changed(), result_of(before)]
   })
 }
 
@@ -165,7 +167,7 @@ test "a trace that's overwritten while it's being read isn't mixed with the new 
       _ => write_file("long", long_trace(20_000).replace("2000000", "9000000")),
     )
 
-    expect result == refusal(2, "long: it has changed since it was read")
+    expect result == changed()
   })
 }
 

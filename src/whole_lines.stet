@@ -11,12 +11,24 @@ pub data CutOff { line_number: Size }
 
 // Passes on each line, without its LF or CR LF or the file's byte-order mark.
 pub fn for_each_line<E>(path: Path, handle: fn([u8]) fails E) {
+  claim if succeeds { read_to_end returned _ and read_to_end never failed }
+
+  file = io.open(path)
+  if file.stat().kind is :file {
+    // Otherwise the lines could be partly those of a later run, or miss those that were just added.
+    file.fail_if_changed(() => read_to_end(file, handle))
+  } else {
+    read_to_end(file, handle)
+  }
+}
+
+fn read_to_end<E>(file: io.File, handle: fn([u8]) fails E) {
   // It only succeeds if it read to the end of the file.
   claim if succeeds {
     last io.Reader.next returned none and io.Reader.next never failed
   }
 
-  var input = io.reader(path), lines = LineReader(system.no_limit)
+  var input = file.reader(), lines = LineReader(system.no_limit)
   var unread = List<u8>(), ended = false
   while not ended {
     if input.next() is some(chunk) { unread.extend(chunk) } else { ended = true }
