@@ -60,6 +60,17 @@ test "a schedule's numbers are checked" {
   expect schedule_of("start=0 interval=1 count={each("0", "1.5", "")}") fails :bad_count
 }
 
+// The message that a user gets for this trace, if it's refused.
+fn message_for(text: Str) -> Text {
+  _ = parse(text) catch problem { return problem.message }
+  ""
+}
+
+test "a rate with too many decimal places is told so" {
+  expect message_for("unit ms\nschedule start=0 rate=33.333333333333336 count=1")
+    .contains("at most 9 decimal places")
+}
+
 test "a header that's missing or out of order is refused" {
   expect parse(
     each("", "unit ms", "unit ms\nschedule start=0 rate=1 count=1")
