@@ -71,6 +71,27 @@ test "a rate with too many decimal places is told so" {
     .contains("at most 9 decimal places")
 }
 
+test "a number that's refused is told its name and the limit that it broke" {
+  // Each number's name, its value in the trace below, and the words for its limits.
+  (name, value, too_low, too_high, too_fine) = each(
+    ("start=", "11", "from 0 ", "to 2^63 - 1 ns", "whole nanoseconds"),
+    ("interval=", "22", "from 1 ", "to 2^63 - 1 ns", "whole nanoseconds"),
+    ("rate=", "22", "from 0.000000001 ", "to 9223372036", "at most 9 decimal places"),
+    ("count=", "99", "from 1 ", "to 2^63 - 1", "whole number"),
+    ("slot", "33", "from 0 ", "to 2^63 - 1", "whole number"),
+    ("sent", "44", "from 0 ", "to 2^63 - 1 ns", "whole nanoseconds"),
+    ("finished", "55", "from 0 ", "to 2^63 - 1 ns", "whole nanoseconds"),
+  )
+
+  pace = if name == "rate=" { name } else { "interval=" }
+  valid = "unit s\nschedule start=11 {pace}22 count=99\nslot,sent,finished\n33,44,55"
+  (wrong, limit) =
+    each(("-1", too_low), ("1" + "0".repeat(19), too_high), ("1.0000000001", too_fine))
+  message = message_for(valid.replace(value, wrong))
+  expect message_for(valid) == ""
+  expect message.starts_with(name) and message.contains(limit)
+}
+
 test "a header that's missing or out of order is refused" {
   expect parse(
     each("", "unit ms", "unit ms\nschedule start=0 rate=1 count=1")
