@@ -37,7 +37,7 @@ took about 6 seconds and 1.1 GB.
    numbers from 0 to 2^63 - 1 ns, no finer than a nanosecond. Each worker can use its own clock.
 2. `schedule` is only for a worker that meant to send at fixed times. It declares `count` requests,
    in slots numbered from 0, with slot n due at `start + n × interval`. In place of `interval`,
-   `rate=300` gives the requests per second.
+   `rate=300` gives the requests per second, with up to nine decimal places.
 3. The column names are `slot,sent,finished`. With no schedule, `sent,finished` will do.
 4. Each request has a line, in any order. No two share a slot of a schedule, and a slot with no line
    was never sent. List a request that failed or timed out too, with the time when the worker gave

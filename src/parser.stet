@@ -11,7 +11,7 @@ pub table Problem   | message: Str {
   bad_start         | "start= must be a time from 0 to 2^63 - 1 ns, in whole nanoseconds"
   bad_count         | "count= must be a whole number from 1 to 2^63 - 1"
   bad_interval      | "interval= must be a time from 1 to 2^63 - 1 ns, in whole nanoseconds"
-  bad_rate          | "rate= must be the requests per second, from 0.000000001 to 9223372036"
+  bad_rate          | "rate= must be the requests per second, from 0.000000001 to 9223372036, with at most 9 decimal places"
   bad_columns       | "expected the column names, `sent,finished` or `slot,sent,finished`"
   needs_slots       | "a trace with a schedule needs the columns `slot,sent,finished`"
   wrong_cell_count  | "expected a request, with one value for each column"
