@@ -42,8 +42,8 @@ took about 6 seconds and 1.1 GB.
 4. Each request has a line, in any order. No two share a slot of a schedule, and a slot with no line
    was never sent. List a request that failed or timed out too, with the time when the worker gave
    up as its finish.
-5. Every line ends with LF or CR LF, even the last. Otherwise the trace is refused, since it may have
-   been cut off partway through a number.
+5. Every line is UTF-8, even a comment, and ends with LF or CR LF, even the last. A trace with no
+   final line ending is refused, since it may have been cut off partway through a number.
 
 ## Figures
 
@@ -63,8 +63,9 @@ took about 6 seconds and 1.1 GB.
 - The unit, the schedule and the columns are those that their lines declare, and they stay so. A
   schedule only comes from a line that begins with `schedule`.
 - After the column names, a line is accepted exactly when it's valid. Each request's line adds just
-  that request, and keeps the earlier ones. A blank line, a comment or a refused line changes
-  nothing.
+  that request, and keeps the earlier ones.
+- A blank line or a UTF-8 comment is accepted anywhere. It changes nothing, and nor does a refused
+  line.
 - A time that's written with all its places, down to the nanosecond, is read exactly.
 
 Only tested: opening the file, splitting it into lines and passing each to the parser, other

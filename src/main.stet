@@ -139,7 +139,7 @@ fn main() -> u8 {
 
   // Exit code 0 means that the report was printed, unless the command line asked for help.
   claim if run failed _ { result != 0 }
-  claim result != 0 or run returned _ or cli.read<Options> failed _
+  claim result != 0 or run returned _ or any cli.read<Options> failed stop { stop.reason is :help }
 
   options = cli.read<Options>("latency-corrector") catch error { return cli.report(error) }
   run(options) catch failure {
