@@ -68,9 +68,9 @@ took about 6 seconds and 1.1 GB.
   line.
 - A time that's written with all its places, down to the nanosecond, is read exactly.
 
-Only tested: opening the file, splitting it into lines and passing each to the parser, other
-spellings of a time (such as `1.5` or `1e-3`), which times are refused, accepting a valid header,
-and the error messages.
+Only tested: splitting a file into lines and passing on every one, refusing a file that's cut off or
+that changes during the read, other spellings of a time (such as `1.5` or `1e-3`), which times are
+refused, accepting a valid header, and the error messages.
 
 **Proved of the figures, for the traces as they were read:**
 
@@ -84,8 +84,8 @@ and the error messages.
 
 **Proved of the command:**
 
-- It reads one trace for each file that's named, and prints no figures unless every read finished
-  with no error and no refused line.
+- It reads one trace from each file that's named, and prints no figures unless every read reached
+  the end of its file with no error, and the parser refused no line.
 - If it exits with 0, other than for help, it printed the report on just those traces: the pool's
   section if there are several, and then each trace's.
 - A section's notes say "Corrected" if all its traces declared a schedule, "Not corrected" if none
@@ -100,8 +100,9 @@ the command line, the usual percentiles, refusing a repeated file, which exit co
 and that a valid run succeeds.
 
 The tests compare every line of the report with a simple model, on generated runs with intervals and
-rates, mixed units and any percentiles. They fail the disk at each call, cut a trace short while
-it's being read, and run two million requests through the built program.
+rates, mixed units and any percentiles. They fail the disk at each call, cut a trace off at each
+byte of a line, shrink, grow and overwrite one at each step of its read, and run two million
+requests through the built program.
 
 The claims are about runs that don't panic or run out of memory. Overflows and indexes that aren't
 proved safe are checked at run time.

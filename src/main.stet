@@ -30,6 +30,8 @@ Options is cli.Cli {
 type Failure = invalid_trace(Text) | repeated_trace(Text) | read_failed(Text) | write_failed(Text)
 
 fn read_trace(file: cli.File) -> Trace {
+  claim before for_each_line(path, _) { path.display() == file.path().display() }
+
   // It only gives a trace if the file was read to its end, and no line was refused.
   claim if succeeds {
     for_each_line returned _
@@ -40,6 +42,9 @@ fn read_trace(file: cli.File) -> Trace {
 
   var parser = Parser(), line_number = 0
   for_each_line(file.path(), line => {
+    // Each line goes to the parser once, as it is.
+    claim Parser.add_line.calls.size == 1 and Parser.add_line(bytes: line) called
+
     line_number += 1
     parser.add_line(line)
   }) catch error {

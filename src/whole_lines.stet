@@ -11,6 +11,8 @@ pub data CutOff { line_number: Size }
 
 // Passes on each line, without its LF or CR LF or the file's byte-order mark.
 pub fn for_each_line<E>(path: Path, handle: fn([u8]) fails E) {
+  // It reads the file that it's given, and no other.
+  claim before read_to_end(file, _) { file.name == path.display() }
   claim if succeeds { read_to_end returned _ and read_to_end never failed }
 
   file = io.open(path)
