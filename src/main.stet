@@ -66,7 +66,7 @@ fn refuse_repeats(files: [cli.File]) {
   for file in files {
     found = io.stat(file.path()) catch error { fail Failure.read_failed(error.unquoted()) }
     stat = found else continue  // Reading it will report that it's missing.
-    identity = (stat.device, stat.inode)
+    identity = identity_of(stat)
     if names.get(identity) is some(earlier) {
       fail Failure.repeated_trace("{file.text()}: this file was already given, as {earlier}")
     }
@@ -74,6 +74,9 @@ fn refuse_repeats(files: [cli.File]) {
     names[identity] = file.text()
   }
 }
+
+// An inode number alone won't do, since workers' disks can use the same ones.
+fn identity_of(stat: io.Stat) -> (Int, Int) { (stat.device, stat.inode) }
 
 fn read_report(files: [cli.File], percents: [Percent]) -> Report {
   // Each file is read once, in order, and the report has just the traces that were read.

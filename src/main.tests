@@ -212,6 +212,12 @@ test "a file can't be pooled twice, but two workers may have equal traces" with 
   })
 }
 
+test "two files are the same only if both their disk and their inode are" (stat: io.Stat) {
+  first = io.Stat { ..stat, device: 1, inode: 1 }
+  second = io.Stat { ..stat, device: each(1, 2), inode: each(1, 2) }
+  expect (identity_of(first) == identity_of(second)) == first.is_same_file(second)
+}
+
 test "a trace saved on Windows is read" with scenarios {
   with_tool(() => {
     write_file("windows", "\u{feff}unit ms\r\nsent,finished\r\n1,3\r\n")
