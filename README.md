@@ -20,8 +20,8 @@ A section for each trace follows. Without `-p`, it prints p50, p90, p99, p99.9 a
 `-u` sets the report's unit to `ns`, `us`, `ms` or `s`.
 
 It exits with 1 for an invalid trace, 2 for a wrong command line or an unreadable file, and 3 if the
-report couldn't be written. It holds every latency in memory: 20 million requests in four traces
-took about 6 seconds and 1.1 GB.
+report couldn't be written, or 141 if its pipe was closed. It holds every latency in memory: 20
+million requests in four traces took about 6 seconds and 1.1 GB.
 
 ## Traces
 
