@@ -7,11 +7,11 @@
 - **What does "corrected" mean for a mix of scheduled and unscheduled workers?** For now the overall
   corrected figures pool every request, with the unscheduled ones as measured, and the report says
   how many of those there are.
-- **Should a trace have to end with a marker?** One that stops partway through a line is refused, and
-  so is a complete one with no final line ending, since it looks the same. But one that stops exactly
-  between two lines passes for a whole one. Its lost lines go unnoticed, or with a schedule count as
-  never sent. A required last line such as `end` would catch that, but every worker would have to
-  write it, and no trace of a crashed worker could be read as it stands.
+- **Should a trace have to end with a marker?** One that stops partway through a line is refused,
+  and so is a complete one with no final line ending, since it looks the same. But one that stops
+  exactly between two lines passes for a whole one. Its lost lines go unnoticed, or with a schedule
+  count as never sent. A required last line such as `end` would catch that, but every worker would
+  have to write it, and every existing trace would be refused.
 
 ## Rules that must always hold
 1. A scheduled request's corrected latency runs from when it should have gone out, or from when it

@@ -68,9 +68,10 @@ million requests in four traces took about 6 seconds and 1.1 GB.
   line.
 - A time that's written with all its places, down to the nanosecond, is read exactly.
 
-Only tested: splitting a file into lines and passing on every one, refusing a file that's cut off or
-that changes during the read, other spellings of a time (such as `1.5` or `1e-3`), which times are
-refused, accepting a valid header, and the error messages.
+Only tested: splitting a file into lines and passing on every one, refusing a file that ends inside a
+line or changes during the read, other spellings of a time (such as `1.5` or `1e-3`), which times
+are refused, accepting a valid header, and the error messages. A trace that was cut off exactly
+between two lines isn't noticed.
 
 **Proved of the figures, for the traces as they were read:**
 

@@ -11,13 +11,13 @@ pub data CutOff { line_number: Size }
 
 // Passes on each line, without its LF or CR LF or the file's byte-order mark.
 pub fn for_each_line<E>(path: Path, handle: fn([u8]) fails E) {
-  // It reads the file that it's given, and no other.
+  // The lines come from the file that it's given.
   claim before read_to_end(file, _) { file.name == path.display() }
   claim if succeeds { read_to_end returned _ and read_to_end never failed }
 
   file = io.open(path)
   if file.stat().kind is :file {
-    // Otherwise the lines could be partly those of a later run, or miss those that were just added.
+    // A change could mix two versions' lines, or add some that the reader never reaches.
     file.fail_if_changed(() => read_to_end(file, handle))
   } else {
     read_to_end(file, handle)
