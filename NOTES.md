@@ -1,18 +1,5 @@
 # Notes
 
-## Open questions about the spec
-- **What about a request that goes out before it's due?** Measured from its due time, as the spec
-  says, it would look faster than it was, or even negative. For now it's measured from when it was
-  sent, and the report counts such requests.
-- **What does "corrected" mean for a mix of scheduled and unscheduled workers?** For now the overall
-  corrected figures pool every request, with the unscheduled ones as measured, and the report says
-  how many of those there are.
-- **Should a trace have to end with a marker?** One that stops partway through a line is refused,
-  and so is a complete one with no final line ending, since it looks the same. But one that stops
-  exactly between two lines passes for a whole one. Its lost lines go unnoticed, or with a schedule
-  count as never sent. A required last line such as `end` would catch that, but every worker would
-  have to write it, and every existing trace would be refused.
-
 ## Rules that must always hold
 1. A scheduled request's corrected latency runs from when it should have gone out, or from when it
    did if that was sooner.
@@ -24,6 +11,12 @@
    workers' percentiles.
 6. A scheduled request that was never sent is always reported, and is never given a made-up latency.
 7. If a trace can't be read in full, I get an error that says where, and no figures.
+8. Every request, sent or never sent, is counted exactly once: outside the range, or inside it and
+   in exactly one window of any timeline.
+9. Choosing a range or windows never changes a request's latency, and never turns a sent request
+   into a never-sent one.
+10. A timeline's row has the counts and figures that I'd get by asking for just that part of the
+    range.
 
 ## Other rules
 - A file that's given twice, under any name, is refused. Two files with equal contents are two
@@ -34,6 +27,12 @@
 - In a trace with no schedule, slots have to be whole numbers from 0, but are otherwise ignored, and
   may repeat.
 - A trace may have no requests. Its raw and corrected percentiles are shown as `-`.
-- A due time that falls between two nanoseconds is rounded down.
+- A due time that falls between two nanoseconds is rounded down, and so is its request's place.
 - Percentiles are printed in the order asked for. Each is above 0 and at most 100, with up to six
   decimal places, and 100 is labeled `max`.
+- `--to 0s` is refused even with no `--from`, since that defaults to 0.
+- A timeline's last window stops at `--to`, so it may be shorter than the others.
+- A schedule can run past 2^63 - 1 ns, the largest TIME. With no `--to`, those requests are in the
+  range too, and in the timeline.
+- A timeline with too many rows is only refused once every trace has been read, so an invalid trace
+  is reported first.
