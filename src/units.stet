@@ -52,3 +52,24 @@ fn round_up_to_thousandths(time: Nanos, unit: Unit) -> Int {
 
   time.ceil_div(unit.nanos / 1000)
 }
+
+// A time on the command line, such as `2.5ms`. The report repeats it as it was typed.
+pub type TypedTime { typed: Text, pub readonly unit: Unit, pub readonly nanos: Nanos }
+
+pub TypedTime is Shown {
+  fn text(self) -> Text { @typed }
+}
+
+pub TypedTime is FromText {
+  misfit = "must be a number and its unit (ns, us, ms or s), such as 2.5ms, from 0 to 2^63 - 1 ns, in whole nanoseconds"
+
+  fn read(text: Str) -> TypedTime? {
+    for unit in Unit.all {
+      if text.strip_suffix(unit.name) is some(number) and unit.read(number) is some(nanos) {
+        return TypedTime { typed: text, unit, nanos }
+      }
+    }
+
+    none
+  }
+}

@@ -30,3 +30,20 @@ test "a shown time is never below the real one" {
   expect Unit.us.show(1_001) == "1.001"
   expect Unit.ns.show(1_001) == "1,001"
 }
+
+test "a typed time has its number, its unit and its spelling" {
+  (typed, unit, nanos) = each(
+    ("0ns", Unit.ns, 0),
+    ("1.5us", Unit.us, 1_500),
+    ("02.50ms", Unit.ms, 2_500_000),
+    ("1e-3s", Unit.s, 1_000_000),
+    ("9223372036.854775807s", Unit.s, Int.max_value()),
+  )
+  expect TypedTime.read(typed) == TypedTime { typed, unit, nanos }
+}
+
+test "a typed time needs a trace's number, and then its unit at once" {
+  expect TypedTime.read(each("", "10", "s", "ms", "10m", "10S", "10ss", "1s5ms")) is none
+  expect TypedTime.read(each("10 s", " 10s", "10s ", "10\ns", "1,000s")) is none
+  expect TypedTime.read(each("-1s", "0.5ns", "9223372036.854775808s")) is none
+}
