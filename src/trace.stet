@@ -1,10 +1,14 @@
 // What one worker recorded: its requests, and the schedule that it declared, if any.
+import ./range { Place, Range }
 import ./units { Nanos }
 
 pub type Positive = Int where it >= 1
 
-// A request's place in its schedule, counting from 0.
+// A request's number in its schedule, counting from 0.
 pub type Slot = Int where it >= 0
+
+// The slots from `first` up to, but not including, `end`.
+pub data Slots { first: Slot, end: Slot } where first <= end
 
 pub data Request { sent: Nanos, finished: Nanos } where sent <= finished
 
@@ -20,6 +24,23 @@ pub fn Schedule.due(self, slot: Slot) -> i128 {
   claim (result + 1 - @start) * @pace.requests > slot * @pace.period
 
   i128(slot) * @pace.period / @pace.requests + @start
+}
+
+// A slot's place doesn't depend on when its request went out, or whether it did.
+pub fn Schedule.place(self, slot: Slot) -> Place { @due(slot) - @start }
+
+// The slots whose places are in `range`. They're worked out and not visited, since there can be far
+// more of them than a trace has lines.
+pub fn Schedule.slots_in(self, range: Range) -> Slots {
+  first = @slots_before(range.from)
+  end = if range.to is some(to) { @slots_before(to) } else { @count }
+  Slots { first, end }
+}
+
+fn Schedule.slots_before(self, place: Place) -> Slot {
+  // This comes first, since the product below only fits for a place within the schedule.
+  if place > @place(@count - 1) { return @count }
+  Int((place * @pace.requests + @pace.period - 1) / @pace.period)
 }
 
 pub type Trace = unscheduled(List<Request>) | scheduled(ScheduledTrace)

@@ -20,3 +20,30 @@ test "a slot takes one request, and the rest were never sent" {
   expect trace.add(4, request) fails :outside_schedule
   expect trace.never_sent() == 3
 }
+
+type Small = Int where 1 <= it <= 20
+
+test "a range has just the slots whose places are in it" (
+  requests: Small,
+  period: Small,
+  count: Small,
+  from: Small,
+  length: Small?,
+) {
+  schedule = Schedule { start: 500, pace: Pace { requests, period }, count }
+  range = Range { from: from - 1, to: length.map(nanos => Place(from - 1 + nanos)) }
+  slots = schedule.slots_in(range)
+  expect slots.end <= count
+  for slot in 0..count {
+    expect (slots.first <= slot < slots.end) == range.has(slot * period / requests)
+  }
+}
+
+test "slots are found at the limits of a schedule and a range" {
+  most = Int.max_value()
+  pace = Pace { requests: each(1, most), period: most }
+  schedule = Schedule { start: most, pace, count: most }
+  last_place = schedule.place(most - 1)
+  expect schedule.slots_in(Range { from: last_place, to: i128.max_value() })
+    == Slots { first: most - 1, end: most }
+}

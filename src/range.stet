@@ -1,0 +1,14 @@
+// A part of a run, which is all that a report or one row of its timeline covers.
+
+// How many nanoseconds into the run a request belongs. A schedule's count and its interval may each
+// be as large as an Int holds, so this needs more room.
+pub type Place = i128 where it >= 0
+
+// It holds the places from `from` up to, but not including, `to`.
+pub data Range { from: Place, to: Place? } where if to is some(end) { from < end }
+
+pub const whole_run = Range { from: 0, to: none }
+
+pub fn Range.has(self, place: Place) -> Bool {
+  @from <= place and not (@to is some(to) and to <= place)
+}
