@@ -1,6 +1,10 @@
-// Turns a trace's times into latencies, and corrects those that had a schedule.
-import ./trace { Request, Schedule, Slot, Trace }
+// The latencies of the requests in a range, and counts of all the other requests.
+import ./range { Range, whole_run }
+import ./samples { Sample, for_each_sample, samples_of }
+import ./trace { Trace }
 import ./units { Count, Nanos }
+
+pub data Counts { sent: Size, never_sent: Count }
 
 // The two lists have the same requests in the same order.
 pub type Latencies {
@@ -8,72 +12,67 @@ pub type Latencies {
   pub readonly corrected: List<Nanos>,
   pub readonly never_sent: Count,
   pub readonly sent_early: Size,
+  pub readonly outside: Counts,
 }
   claim @raw.size == @corrected.size
   // Correction never makes a request look faster than it was.
   claim every index in 0..@raw.size { @raw[index] <= @corrected[index] }
 
-pub spec fn raw_latencies(trace: Trace) -> [Nanos] {
-  trace.requests().map(request => request.finished - request.sent)
+pub spec fn samples_in(trace: Trace, range: Range) -> [Sample] {
+  samples_of(trace).filter(sample => range.has(sample.place))
 }
 
-// Without a schedule, nothing is corrected, missing or early.
-pub spec fn corrected_latencies(trace: Trace) -> [Nanos] {
-  :scheduled(scheduled) = trace else return raw_latencies(trace)
-  scheduled.requests.entry_list().map(entry => {
-    entry.value.finished - min(scheduled.schedule.due(entry.key), entry.value.sent)
+pub spec fn raw_latencies(trace: Trace, range: Range) -> [Nanos] {
+  samples_in(trace, range).map(sample => sample.raw)
+}
+
+pub spec fn corrected_latencies(trace: Trace, range: Range) -> [Nanos] {
+  samples_in(trace, range).map(sample => sample.corrected)
+}
+
+pub spec fn count_sent_early(trace: Trace, range: Range) -> Int {
+  samples_in(trace, range).count(sample => sample.is_early)
+}
+
+pub spec fn count_never_sent(trace: Trace, range: Range) -> Int {
+  trace.unsent_places().count(place => range.has(place))
+}
+
+pub spec fn count_sent_outside(trace: Trace, range: Range) -> Int {
+  samples_of(trace).count(sample => not range.has(sample.place))
+}
+
+pub spec fn count_never_sent_outside(trace: Trace, range: Range) -> Int {
+  trace.unsent_places().count(place => not range.has(place))
+}
+
+// Each request in the range that was sent has one latency of each kind, and the rest are counted.
+pub spec fn measures(latencies: Latencies, trace: Trace, range: Range) -> Bool {
+  latencies.raw == raw_latencies(trace, range)
+    and latencies.corrected == corrected_latencies(trace, range)
+    and latencies.never_sent == count_never_sent(trace, range)
+    and latencies.sent_early == count_sent_early(trace, range)
+    and latencies.outside.sent == count_sent_outside(trace, range)
+    and latencies.outside.never_sent == count_never_sent_outside(trace, range)
+}
+
+pub fn measure(trace: Trace, range: Range = whole_run) -> Latencies {
+  claim measures(result, trace, range)
+
+  var raw = List<Nanos>(), corrected = List<Nanos>(), sent_early = 0, sent_outside = 0
+  for_each_sample(trace, sample => {
+    if range.has(sample.place) {
+      raw.push(sample.raw)
+      corrected.push(sample.corrected)
+      if sample.is_early { sent_early += 1 }
+    } else {
+      sent_outside += 1
+    }
   })
-}
 
-pub spec fn count_never_sent(trace: Trace) -> Int {
-  if trace.schedule() is some(schedule) { schedule.count - trace.requests().size } else { 0 }
-}
-
-pub spec fn count_sent_early(trace: Trace) -> Int {
-  :scheduled(scheduled) = trace else return 0
-  scheduled.requests.entry_list()
-    .count(entry => entry.value.sent < scheduled.schedule.due(entry.key))
-}
-
-// Each request that was sent has one latency of each kind, and the rest are counted.
-pub spec fn measures(latencies: Latencies, trace: Trace) -> Bool {
-  latencies.raw == raw_latencies(trace)
-    and latencies.corrected == corrected_latencies(trace)
-    and latencies.never_sent == count_never_sent(trace)
-    and latencies.sent_early == count_sent_early(trace)
-}
-
-pub fn measure(trace: Trace) -> Latencies {
-  claim measures(result, trace)
-
-  match trace {
-    :unscheduled(requests) => {
-      raw = requests.map(raw_latency)
-      Latencies { raw, corrected: raw, never_sent: 0, sent_early: 0 }
-    }
-    :scheduled(scheduled) => {
-      schedule = scheduled.schedule
-      requests = scheduled.requests
-      Latencies {
-        raw: requests.map((_, request) => raw_latency(request)),
-        corrected: requests.map((slot, request) => corrected_latency(schedule, slot, request)),
-        never_sent: scheduled.never_sent(),
-        sent_early: requests.count((slot, request) => is_early(schedule, slot, request)),
-      }
-    }
-  }
-}
-
-fn raw_latency(request: Request) -> Nanos { request.finished - request.sent }
-
-fn is_early(schedule: Schedule, slot: Slot, request: Request) -> Bool {
-  request.sent < schedule.due(slot)
-}
-
-// An early request runs from its send. From its due time, it would look faster than it was.
-fn corrected_latency(schedule: Schedule, slot: Slot, request: Request) -> Nanos {
-  if is_early(schedule, slot, request) { return raw_latency(request) }
-  request.finished - Int(schedule.due(slot))
+  never_sent = trace.never_sent_in(range, sent: raw.size)
+  outside = Counts { sent: sent_outside, never_sent: trace.never_sent() - never_sent }
+  Latencies { raw, corrected, never_sent, sent_early, outside }
 }
 
 // Joins the workers' requests into one set, keeping every request of every worker.
@@ -82,8 +81,11 @@ pub fn pool(workers: [Latencies]) -> Latencies {
   claim result.corrected == workers.flat_map(worker => worker.corrected)
   claim result.never_sent == workers.sum(worker => worker.never_sent)
   claim result.sent_early == workers.sum(worker => worker.sent_early)
+  claim result.outside.sent == workers.sum(worker => worker.outside.sent)
+  claim result.outside.never_sent == workers.sum(worker => worker.outside.never_sent)
 
-  var pooled = Latencies { raw: [], corrected: [], never_sent: 0, sent_early: 0 }
+  outside = Counts { sent: 0, never_sent: 0 }
+  var pooled = Latencies { raw: [], corrected: [], never_sent: 0, sent_early: 0, outside }
   for worker in workers { pooled.include(worker) }
   pooled
 }
@@ -93,4 +95,6 @@ fn Latencies.include(edit self, other: Latencies) {
   @corrected.extend(other.corrected)
   @never_sent += other.never_sent
   @sent_early += other.sent_early
+  @outside.sent += other.outside.sent
+  @outside.never_sent += other.outside.never_sent
 }

@@ -1,4 +1,4 @@
-import ./trace { Pace, ScheduledTrace }
+import ./trace { Pace, Request, Schedule, ScheduledTrace, Slot }
 
 // Five requests, due at 100, 110, 120, 130 and 140. Each row is (slot, sent, finished).
 fn scheduled(rows: [(Slot, Nanos, Nanos)]) -> Trace {
@@ -48,4 +48,29 @@ test "pooling keeps each request as its own worker measured it" {
   expect pooled.corrected == [35, 27, 9, 4]
   expect pooled.never_sent == 7
   expect pooled.sent_early == 1
+}
+
+test "a scheduled request is placed by when it was due, whether it went out late, early or never" {
+  // Slots 0 and 4 went out during the range, and slots 1 and 3 didn't.
+  trace = scheduled([(0, 115, 116), (1, 150, 190), (3, 105, 107), (4, 125, 126)])
+  latencies = measure(trace, Range { from: 10, to: 40 })
+  expect latencies.raw == [40, 2]
+  expect latencies.corrected == [80, 2]
+  expect latencies.never_sent == 1 and latencies.sent_early == 1
+  expect latencies.outside == Counts { sent: 2, never_sent: 0 }
+}
+
+test "an unscheduled request is placed from the earliest send, wherever that's listed" {
+  trace = unscheduled([(510, 590), (520, 522), (500, 503), (519, 523)])
+  latencies = measure(trace, Range { from: 10, to: 20 })
+  expect latencies.raw == [80, 4]
+  expect latencies.outside == Counts { sent: 2, never_sent: 0 }
+}
+
+test "a range after the end of a run leaves every request outside" {
+  range = Range { from: 41, to: none }
+  pooled =
+    pool([measure(scheduled([(4, 190, 191)]), range), measure(unscheduled([(0, 90)]), range)])
+  expect pooled.raw == [] and pooled.never_sent == 0
+  expect pooled.outside == Counts { sent: 2, never_sent: 4 }
 }

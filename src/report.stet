@@ -8,6 +8,7 @@ import ./latencies {
   raw_latencies,
 }
 import ./percentiles { Percent }
+import ./range { whole_run }
 import ./summary { Row, Summary, never_flatters, summarize, summarize_overall, summarizes }
 import ./trace { Trace }
 import ./units { Nanos, Unit }
@@ -37,11 +38,11 @@ spec fn describes(section: Section, traces: [Trace], percents: [Percent]) -> Boo
     and summarizes(
       section.summary,
       percents,
-      traces.flat_map(trace => raw_latencies(trace)),
-      traces.flat_map(trace => corrected_latencies(trace)),
-      traces.sum(trace => count_never_sent(trace)),
+      traces.flat_map(trace => raw_latencies(trace, whole_run)),
+      traces.flat_map(trace => corrected_latencies(trace, whole_run)),
+      traces.sum(trace => count_never_sent(trace, whole_run)),
     )
-    and section.summary.sent_early == traces.sum(trace => count_sent_early(trace))
+    and section.summary.sent_early == traces.sum(trace => count_sent_early(trace, whole_run))
     and every row in section.summary.rows { never_flatters(row) }
 }
 
@@ -53,7 +54,7 @@ pub type Report {
   workers: List<Latencies>,
 }
   claim @sections.size == @traces.size and @workers.size == @traces.size
-  claim every index, trace in @traces { measures(@workers[index], trace) }
+  claim every index, trace in @traces { measures(@workers[index], trace, whole_run) }
   claim every index, trace in @traces { describes(@sections[index], [trace], @percents) }
 
 pub fn Report.new(take percents: List<Percent>) -> Report {
@@ -82,7 +83,11 @@ pub fn Report.render(self, unit: Unit) -> Text {
   claim result
     == (
       @outline().map(section => section.render(unit))
-        + if @traces.any(trace => count_never_sent(trace) > 0) { [unsent_legend] } else { [] }
+        + if @traces.any(trace => count_never_sent(trace, whole_run) > 0) {
+          [unsent_legend]
+        } else {
+          []
+        }
     ).join("\n")
 
   sections = @outline()
@@ -98,7 +103,7 @@ fn Report.outline(self) -> List<Section> {
   claim if @traces.size > 1 { describes(result[0], @traces, @percents) }
   claim every index, trace in @traces { describes(result[pools + index], [trace], @percents) }
   claim result.any(section => section.summary.never_sent > 0)
-    == @traces.any(trace => count_never_sent(trace) > 0)
+    == @traces.any(trace => count_never_sent(trace, whole_run) > 0)
 
   if @sections.size > 1 { [@overall()] + @sections } else { @sections }
 }

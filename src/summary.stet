@@ -1,5 +1,5 @@
 // The figures of a report: the percentiles of each worker, and of all their requests together.
-import ./latencies { Latencies, pool }
+import ./latencies { Counts, Latencies, pool }
 import ./percentiles { Distribution, Percent, is_percentile }
 import ./units { Count, Nanos }
 
@@ -11,7 +11,13 @@ pub data Row {
   with_unsent: Nanos?,  // Corrected, with the requests never sent ranked after all the others.
 }
 
-pub data Summary { sent: Size, never_sent: Count, sent_early: Size, rows: List<Row> }
+pub data Summary {
+  sent: Size,
+  never_sent: Count,
+  sent_early: Size,
+  outside: Counts,
+  rows: List<Row>,
+}
 
 // Whether `summary` has each of `percents`, in order, for exactly these requests.
 pub spec fn summarizes(
@@ -44,7 +50,7 @@ spec fn is_no_better(figure: Nanos?, other: Nanos?) -> Bool {
 
 pub fn summarize(latencies: Latencies, percents: [Percent]) -> Summary {
   claim summarizes(result, percents, latencies.raw, latencies.corrected, latencies.never_sent)
-  claim result.sent_early == latencies.sent_early
+  claim result.sent_early == latencies.sent_early and result.outside == latencies.outside
   claim every row in result.rows { never_flatters(row) }
 
   raw = Distribution.of(latencies.raw)
@@ -60,6 +66,7 @@ pub fn summarize(latencies: Latencies, percents: [Percent]) -> Summary {
     sent: latencies.raw.size,
     never_sent: latencies.never_sent,
     sent_early: latencies.sent_early,
+    outside: latencies.outside,
     rows,
   }
 }
@@ -74,6 +81,8 @@ pub fn summarize_overall(workers: [Latencies], percents: [Percent]) -> Summary {
     workers.sum(worker => worker.never_sent),
   )
   claim result.sent_early == workers.sum(worker => worker.sent_early)
+  claim result.outside.sent == workers.sum(worker => worker.outside.sent)
+  claim result.outside.never_sent == workers.sum(worker => worker.outside.never_sent)
   claim every row in result.rows { never_flatters(row) }
 
   summarize(pool(workers), percents)

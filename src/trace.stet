@@ -62,6 +62,25 @@ pub spec fn Trace.slots(self) -> [Slot] {
   if self is :scheduled(scheduled) { scheduled.requests.keys() } else { [] }
 }
 
+// The place of each scheduled request that was never sent.
+pub spec fn Trace.unsent_places(self) -> [Place] {
+  :scheduled(scheduled) = self else return []
+  range_list(0, scheduled.schedule.count)
+    .filter(slot => not @slots().has(slot))
+    .map(slot => scheduled.schedule.place(slot))
+}
+
+pub fn Trace.never_sent(self) -> Int {
+  if self is :scheduled(scheduled) { scheduled.never_sent() } else { 0 }
+}
+
+// How many of the requests in `range` were never sent, given how many were.
+pub fn Trace.never_sent_in(self, range: Range, sent: Size) -> Int {
+  :scheduled(scheduled) = self else return 0
+  slots = scheduled.schedule.slots_in(range)
+  slots.end - slots.first - sent
+}
+
 pub type ScheduledTrace {
   pub readonly schedule: Schedule,
   pub readonly requests: Map<Slot, Request>,

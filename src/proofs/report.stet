@@ -3,12 +3,15 @@ part of report
 
 proof fn workers_add_up(workers: [Latencies], traces: [Trace]) {
   require workers.size == traces.size
-  require every index, trace in traces { measures(workers[index], trace) }
-  claim workers.flat_map(worker => worker.raw) == traces.flat_map(trace => raw_latencies(trace))
+  require every index, trace in traces { measures(workers[index], trace, whole_run) }
+  claim workers.flat_map(worker => worker.raw)
+    == traces.flat_map(trace => raw_latencies(trace, whole_run))
   claim workers.flat_map(worker => worker.corrected)
-    == traces.flat_map(trace => corrected_latencies(trace))
-  claim workers.sum(worker => worker.never_sent) == traces.sum(trace => count_never_sent(trace))
-  claim workers.sum(worker => worker.sent_early) == traces.sum(trace => count_sent_early(trace))
+    == traces.flat_map(trace => corrected_latencies(trace, whole_run))
+  claim workers.sum(worker => worker.never_sent)
+    == traces.sum(trace => count_never_sent(trace, whole_run))
+  claim workers.sum(worker => worker.sent_early)
+    == traces.sum(trace => count_sent_early(trace, whole_run))
 
   if traces.size > 0 {
     workers_add_up(workers[..traces.size - 1], traces[..traces.size - 1])
