@@ -5,8 +5,9 @@ import system
 import ./parser { Parser, Problem }
 import ./percentiles { Percent }
 import ./report { Report }
+import ./selection { Selection, is_in_order }
 import ./trace { Trace }
-import ./units { Unit }
+import ./units { TypedTime, Unit }
 import ./whole_lines { CutOff, for_each_line }
 
 const default_percents: List<Percent> = [50, 90, 99, 99.9, 100]
@@ -18,12 +19,18 @@ data Options {
   traces: TraceFiles,
   percents: List<Percent>,  // a percentile to print, in place of 50, 90, 99, 99.9 and 100
   unit: Unit = :ms,         // the unit of the report
-}
+  from: TypedTime?,         // report on the run from this time on, such as 10s or 2.5ms
+  to: TypedTime?,           // report on the run up to, but not including, this time
+} where is_in_order(from, to), "--to must be above --from, which defaults to 0"
 
 type TraceFiles = List<cli.File> where it.size > 0
 
 Options is cli.Cli {
-  traces as "TRACE", percents as "-p --percentile PERCENT", unit as "-u --unit"
+  traces as "TRACE",
+  percents as "-p --percentile PERCENT",
+  unit as "-u --unit",
+  from as "--from TIME",
+  to as "--to TIME"
 }
 
 // The ways that a run can fail. Each one holds the message for the user.
@@ -78,7 +85,7 @@ fn refuse_repeats(files: [cli.File]) {
 // An inode number alone won't do, since workers' disks can use the same ones.
 fn identity_of(stat: io.Stat) -> (Int, Int) { (stat.device, stat.inode) }
 
-fn read_report(files: [cli.File], percents: [Percent]) -> Report {
+fn read_report(files: [cli.File], percents: [Percent], selection: Selection) -> Report {
   // Each file is read once, in order, and the report has just the traces that were read.
   claim before read_trace(file) {
     read_trace.calls.size < files.size and identical(file, files[read_trace.calls.size])
@@ -88,9 +95,11 @@ fn read_report(files: [cli.File], percents: [Percent]) -> Report {
     read_trace.calls.size == files.size and has_traces_read(result)
   }
 
-  claim if succeeds { result.percents == percents }
+  claim if succeeds {
+    result.percents == percents and result.selection == selection
+  }
 
-  var report = Report(percents)
+  var report = Report(percents, selection)
   for index, file in files {
     invariant read_trace.calls.size == index and has_traces_read(report)
 
@@ -110,6 +119,8 @@ fn Options.chosen_percents(self) -> List<Percent> {
   if @percents.is_empty() { default_percents } else { @percents }
 }
 
+fn Options.selection(self) -> Selection { Selection { from: @from, to: @to } }
+
 fn run(options: Options) {
   // Nothing is printed until every trace has been read.
   claim before io.with_stdout(_) { read_report returned _ }
@@ -117,15 +128,16 @@ fn run(options: Options) {
 
   // What's printed is the report on the files that were named, and nothing else.
   claim if succeeds {
-    any read_report(files, percents) returned report {
+    any read_report(files, percents, selection) returned report {
       identical(files, options.traces)
         and percents == options.chosen_percents()
+        and selection == options.selection()
         and io.printed() == report.render(options.unit)
     }
   }
 
   refuse_repeats(options.traces)
-  report = read_report(options.traces, options.chosen_percents())
+  report = read_report(options.traces, options.chosen_percents(), options.selection())
   io.with_stdout(print => print(report.render(options.unit))) catch error {
     fail Failure.write_failed("the output is incomplete: {error.text()}")
   }

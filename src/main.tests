@@ -10,6 +10,8 @@ fn with_tool(scene: fn()) {
   scenarios.run(main, autostart: false, files: [("paced", paced), ("unpaced", unpaced)], scene)
 }
 
+fn printed(stdout: Str) -> CommandResult { CommandResult { exit_code: 0, stdout } }
+
 fn refusal(exit_code: u8, message: Str) -> CommandResult {
   CommandResult { exit_code, stderr: "latency-corrector: {message}\n" }
 }
@@ -240,11 +242,69 @@ test "a reader that goes away ends the tool with 141" with scenarios {
   })
 }
 
-test "every line of the report matches a simple model" (run: model.Run) with scenarios {
+test "every line of the report matches a simple model" (drawn: model.Run) with scenarios {
+  run = each(drawn, model.Run { ..drawn, from: none, length: none })
   with_tool(() => {
     for index, worker in run.workers { write_file("w{index}", run.trace_text(worker)) }
     result = run_command(run.arguments())
     expect result.exit_code == 0 and result.stderr == ""
     expect result.stdout.lines().map(line => line.words().list().join(" ")) == run.report()
+  })
+}
+
+test "a range leaves out a warm-up, and says what it left out" with scenarios {
+  with_tool(() => {
+    write_file(
+      "a.trace",
+      """
+        unit ms
+        schedule start=1000 interval=10 count=5
+        slot,sent,finished
+        0,1000,1025
+        2,1025,1027
+        3,1030,1033
+        4,1039,1040
+
+        """,
+    )
+    expect run_command("--from 0.02s -p 50 -p 100 a.trace") == printed("""
+      Range: from 0.02s to the end
+
+      Trace a.trace
+        3 requests sent, 0 scheduled but never sent.
+        Corrected: latencies run from when each request was due.
+        Sent early, and so measured from the send: 1 request.
+        Outside the range: 1 request sent, 1 scheduled but never sent.
+
+        percentile  raw (ms)  corrected (ms)
+        p50            2.000           3.000
+        max            3.000           7.000
+
+      """)
+  })
+}
+
+fn expect_option_refused(arguments: Str, option: Str) {
+  result = run_command(arguments)
+  expect result.exit_code == 2 and result.stdout == ""
+  expect result.stderr.lines()[0].contains(option)
+}
+
+test "a bad time is refused by its option's name" with scenarios {
+  option = each("--from", "--to")
+  time = each("", "10", "1m", "-1s", "0.5ns", "9223372036854775808ns")
+  with_tool(() => expect_option_refused("{option}={time} paced", option))
+}
+
+test "a range has to end after it starts" with scenarios {
+  range = each("--from 1s --to 1000ms", "--to 1s --from 2s", "--to 0s")
+  with_tool(() => expect_option_refused("{range} paced", "--to"))
+}
+
+test "a bad line is refused even if it's outside the range" with scenarios {
+  with_tool(() => {
+    write_file("bad", "unit ms\nsent,finished\n0,1\n5,4\n")
+    expect run_command("--to 1ms bad")
+      == refusal(1, "bad:4: the request finished before it was sent")
   })
 }

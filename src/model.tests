@@ -35,11 +35,17 @@ pub type Percent = whole(WholePercent) | just_above(WholePercent) | millionths(M
 pub type WholePercent = Int where 1 <= it <= 99
 pub type Millionths = Int where 1 <= it <= 100_000_000
 
+// A time on the command line.
+pub data Time { ticks: Ticks, unit: Unit }
+pub data Length { ticks: PositiveTicks, unit: Unit }
+
 // One use of the command. Its traces are the files w0, w1 and so on.
 pub data Run {
   tick_digits: TickDigits,
   unit: Unit?,
   percents: List<Percent>,
+  from: Time?,
+  length: Length?,  // How far `--to` is above `--from`.
   workers: List<Worker>,
 } where workers.size > 0
 
@@ -62,9 +68,29 @@ fn decimal(number: Int, places: Int) -> Text {
 
 fn Run.nanos(self, ticks: Int) -> Int { ticks * 10.pow(@tick_digits) }
 
+fn Run.typed(self, ticks: Int, unit: Unit) -> Text {
+  "{decimal(@nanos(ticks), unit.digits)}{unit.name}"
+}
+
+fn Run.from_ticks(self) -> Int { @from?.ticks else 0 }
+fn Run.typed_from(self) -> Text? { @from.map(from => @typed(from.ticks, from.unit)) }
+
+fn Run.typed_to(self) -> Text? {
+  @length.map(length => @typed(@from_ticks() + length.ticks, length.unit))
+}
+
+fn Run.has_range(self) -> Bool { @from is not none or @length is not none }
+
+fn Run.is_in_range(self, place: Int) -> Bool {
+  if @length is some(length) and place >= @nanos(@from_ticks() + length.ticks) { return false }
+  place >= @nanos(@from_ticks())
+}
+
 pub fn Run.arguments(self) -> Text {
   var words = @percents.map(percent => "-p {decimal(percent.in_millionths(), 6)}")
   if @unit is some(unit) { words.push("-u {unit.name}") }
+  if @typed_from() is some(from) { words.push("--from {from}") }
+  if @typed_to() is some(to) { words.push("--to {to}") }
   for index in 0..@workers.size { words.push("w{index}") }
   words.join(" ")
 }
@@ -110,9 +136,22 @@ fn Run.due(self, schedule: Schedule, slot: Int) -> Int {
 data Totals { raw: List<Int> = [], corrected: List<Int> = [], unsent: Int = 0, early: Int = 0 }
 
 fn Run.totals(self, workers: [Worker]) -> Totals {
+  @totals_where(workers, place => @is_in_range(place))
+}
+
+fn Run.place(self, worker: Worker, slot: Int) -> Int? {
+  if worker.schedule is some(schedule) { return @due(schedule, slot) - @nanos(schedule.start) }
+  request = try worker.slots[slot]
+  earliest = try worker.slots.filter_map(other => other?.sent).min()
+  @nanos(request.sent - earliest)
+}
+
+fn Run.totals_where(self, workers: [Worker], is_wanted: fn(Int) -> Bool) -> Totals {
   var totals = Totals {}
   for worker in workers {
     for slot, used in worker.slots {
+      place = @place(worker, slot) else continue
+      if not is_wanted(place) { continue }
       if used is some(request) {
         sent = @nanos(request.sent)
         due = if worker.schedule is some(schedule) { @due(schedule, slot) } else { sent }
@@ -201,13 +240,25 @@ fn Run.figures(self, workers: [Worker]) -> List<Text> {
   lines
 }
 
+fn Run.outside_note(self, workers: [Worker]) -> List<Text> {
+  if not @has_range() { return [] }
+  outside = @totals_where(workers, place => not @is_in_range(place))
+  sent = "Outside the range: {outside.raw.size.with_noun("request")} sent"
+  if workers.all(worker => worker.schedule is none) { return ["{sent}."] }
+  ["{sent}, {outside.unsent.with_commas()} scheduled but never sent."]
+}
+
 fn Run.section(self, title: Text, workers: [Worker]) -> List<Text> {
-  [title] + @notes(workers) + [""] + @figures(workers)
+  [title] + @notes(workers) + @outside_note(workers) + [""] + @figures(workers)
 }
 
 // The report's lines, with single spaces between words.
 pub fn Run.report(self) -> List<Text> {
   var blocks = List<List<Text>>()
+  if @has_range() {
+    blocks.push(["Range: from {@typed_from() else "the start"} to {@typed_to() else "the end"}"])
+  }
+
   if @workers.size > 1 {
     blocks.push(@section("All {@workers.size} traces, pooled", @workers))
   }

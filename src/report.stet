@@ -4,11 +4,12 @@ part proofs/report
 import printf
 import unicode
 import ./latencies {
-  Latencies, corrected_latencies, count_never_sent, count_sent_early, measure, measures,
-  raw_latencies,
+  Counts, Latencies, corrected_latencies, count_never_sent, count_never_sent_outside,
+  count_sent_early, count_sent_outside, measure, measures, raw_latencies, samples_in,
 }
 import ./percentiles { Percent }
-import ./range { whole_run }
+import ./range { Range }
+import ./selection { Selection }
 import ./summary { Row, Summary, never_flatters, summarize, summarize_overall, summarizes }
 import ./trace { Trace }
 import ./units { Nanos, Unit }
@@ -18,56 +19,69 @@ type Correction = full | partial(traces: Int, requests: Int) | not_corrected
 
 type Section { title: Text, correction: Correction, summary: Summary }
   // An uncorrected section has no place for never-sent requests, so it mustn't have any.
-  claim if @correction is :not_corrected { @summary.never_sent == 0 }
+  claim if @correction is :not_corrected {
+    @summary.never_sent == 0 and @summary.outside.never_sent == 0
+  }
 
 // Whether `correction` is the truth about which of `traces` declared a schedule.
-spec fn labels(correction: Correction, traces: [Trace]) -> Bool {
+spec fn labels(correction: Correction, traces: [Trace], range: Range) -> Bool {
   unscheduled = traces.filter(trace => trace.schedule() is none)
   match correction {
     :full => unscheduled.size == 0
     :not_corrected => unscheduled.size == traces.size
     :partial(count, requests) => 0 < unscheduled.size < traces.size
       and count == unscheduled.size
-      and requests == unscheduled.sum(trace => trace.requests().size)
+      and requests == unscheduled.sum(trace => samples_in(trace, range).size)
   }
 }
 
-// Whether `section` is about all the requests of `traces`, with each counted once.
-spec fn describes(section: Section, traces: [Trace], percents: [Percent]) -> Bool {
-  labels(section.correction, traces)
+// Whether `section` is about the requests of `traces` in `range`, and counts each of the rest once.
+spec fn describes(section: Section, traces: [Trace], range: Range, percents: [Percent]) -> Bool {
+  labels(section.correction, traces, range)
     and summarizes(
       section.summary,
       percents,
-      traces.flat_map(trace => raw_latencies(trace, whole_run)),
-      traces.flat_map(trace => corrected_latencies(trace, whole_run)),
-      traces.sum(trace => count_never_sent(trace, whole_run)),
+      traces.flat_map(trace => raw_latencies(trace, range)),
+      traces.flat_map(trace => corrected_latencies(trace, range)),
+      traces.sum(trace => count_never_sent(trace, range)),
     )
-    and section.summary.sent_early == traces.sum(trace => count_sent_early(trace, whole_run))
+    and section.summary.sent_early == traces.sum(trace => count_sent_early(trace, range))
+    and section.summary.outside.sent == traces.sum(trace => count_sent_outside(trace, range))
+    and section.summary.outside.never_sent
+      == traces.sum(trace => count_never_sent_outside(trace, range))
     and every row in section.summary.rows { never_flatters(row) }
 }
 
 // It keeps each trace's latencies and not the trace, which is several times as large.
 pub type Report {
   pub readonly percents: List<Percent>,
+  pub readonly selection: Selection,
   pub readonly traces: ProofOnly<List<Trace>>,
   sections: List<Section>,
   workers: List<Latencies>,
 }
   claim @sections.size == @traces.size and @workers.size == @traces.size
-  claim every index, trace in @traces { measures(@workers[index], trace, whole_run) }
-  claim every index, trace in @traces { describes(@sections[index], [trace], @percents) }
+  claim every index, trace in @traces { measures(@workers[index], trace, @selection.range()) }
+  claim every index, trace in @traces {
+    describes(@sections[index], [trace], @selection.range(), @percents)
+  }
 
-pub fn Report.new(take percents: List<Percent>) -> Report {
-  claim result.traces == [] and result.percents == old percents
+pub fn Report.new(
+  take percents: List<Percent>,
+  take selection: Selection = Selection {},
+) -> Report {
+  claim result.traces == []
+    and result.percents == old percents
+    and result.selection == old selection
 
-  Report { percents, traces: proof_only([]), sections: [], workers: [] }
+  Report { percents, selection, traces: proof_only([]), sections: [], workers: [] }
 }
 
 pub fn Report.add(edit self, name: Str, trace: Trace) {
   claim identical(@traces, old @traces + [trace])
-  claim @percents == old @percents
+  claim @percents == old @percents and @selection == old @selection
 
-  latencies = measure(trace)
+  latencies = measure(trace, @selection.range())
   @sections.push(Section {
     title: "Trace {printf.replace_control_chars(name)}",
     correction: if trace is :scheduled(_) { :full } else { :not_corrected },
@@ -78,20 +92,24 @@ pub fn Report.add(edit self, name: Str, trace: Trace) {
   @traces = proof_only(@traces + [trace])
 }
 
+spec fn Report.has_never_sent(self) -> Bool {
+  @traces.any(trace => count_never_sent(trace, @selection.range()) > 0)
+}
+
 pub fn Report.render(self, unit: Unit) -> Text {
-  // The text is those sections in order, and then the legend if any request was never sent.
+  // The text is any range, those sections in order, and then the legend if any request in the range
+  // was never sent.
   claim result
     == (
-      @outline().map(section => section.render(unit))
-        + if @traces.any(trace => count_never_sent(trace, whole_run) > 0) {
-          [unsent_legend]
-        } else {
-          []
-        }
+      (if @selection.has_range() { [@selection.heading()] } else { [] })
+        + @outline().map(section => section.render(unit, @selection.has_range()))
+        + if @has_never_sent() { [unsent_legend] } else { [] }
     ).join("\n")
 
   sections = @outline()
-  var blocks = sections.map(section => section.render(unit))
+  var blocks = List<Text>()
+  if @selection.has_range() { blocks.push(@selection.heading()) }
+  blocks.append(sections.map(section => section.render(unit, @selection.has_range())))
   if sections.any(section => section.summary.never_sent > 0) { blocks.push(unsent_legend) }
   blocks.join("\n")
 }
@@ -100,10 +118,12 @@ fn Report.outline(self) -> List<Section> {
   // The pool comes first if there are several traces, and then each has a section of its own.
   spec pools = Int(@traces.size > 1)
   claim result.size == pools + @traces.size
-  claim if @traces.size > 1 { describes(result[0], @traces, @percents) }
-  claim every index, trace in @traces { describes(result[pools + index], [trace], @percents) }
-  claim result.any(section => section.summary.never_sent > 0)
-    == @traces.any(trace => count_never_sent(trace, whole_run) > 0)
+  claim if @traces.size > 1 { describes(result[0], @traces, @selection.range(), @percents) }
+  claim every index, trace in @traces {
+    describes(result[pools + index], [trace], @selection.range(), @percents)
+  }
+
+  claim result.any(section => section.summary.never_sent > 0) == @has_never_sent()
 
   if @sections.size > 1 { [@overall()] + @sections } else { @sections }
 }
@@ -115,10 +135,10 @@ const unsent_legend = """
   """
 
 fn Report.overall(self) -> Section {
-  claim describes(result, @traces, @percents)
+  claim describes(result, @traces, @selection.range(), @percents)
 
-  proof workers_add_up(@workers, @traces)
-  proof uncorrected_sections_add_up(@sections, @traces)
+  proof workers_add_up(@workers, @traces, @selection.range())
+  proof uncorrected_sections_add_up(@sections, @traces, @selection.range())
   as_measured = @sections.filter(section => section.correction is :not_corrected)
   correction: Correction = if as_measured.is_empty() {
     :full
@@ -135,22 +155,30 @@ fn Report.overall(self) -> Section {
   }
 }
 
-fn Section.render(self, unit: Unit) -> Text {
-  claim result.starts_with("{@title}\n".bytes + @notes().flat_map(note => "  {note}\n".bytes))
+fn Section.render(self, unit: Unit, has_range: Bool) -> Text {
+  claim result.starts_with(
+    "{@title}\n".bytes + @notes(has_range).flat_map(note => "  {note}\n".bytes)
+  )
 
   var text = "{@title}\n"
-  for line in @notes() { text.add("  {line}\n") }
+  for line in @notes(has_range) { text.add("  {line}\n") }
   text.add("\n")
   for line in @table(unit).lines() { text.add("  {line}\n") }
   text
 }
 
-fn Section.notes(self) -> List<Text> {
-  claim result.size == if @summary.sent_early > 0 { 3 } else { 2 }
+fn Section.notes(self, has_range: Bool) -> List<Text> {
+  claim result.size == 2 + Int(@summary.sent_early > 0) + Int(has_range)
 
   // Requests that were never sent are always counted.
   claim if @summary.never_sent > 0 {
     result[0].ends_with(", {@summary.never_sent.text().with_commas()} scheduled but never sent.")
+  }
+
+  claim if has_range and @summary.outside.never_sent > 0 {
+    result[result.size - 1].ends_with(
+      ", {@summary.outside.never_sent.text().with_commas()} scheduled but never sent."
+    )
   }
 
   claim result[1].starts_with(match @correction {
@@ -159,19 +187,25 @@ fn Section.notes(self) -> List<Text> {
     :not_corrected => "Not corrected:"
   })
 
-  var counts = "{@summary.sent.with_noun("request")} sent"
-  if @correction is not :not_corrected {
-    counts.add(", {@summary.never_sent.text().with_commas()} scheduled but never sent")
-  }
-
-  var notes: List<Text> = ["{counts}.", @correction.describe()]
+  inside = Counts { sent: @summary.sent, never_sent: @summary.never_sent }
+  var notes: List<Text> = [@describe_counts(inside), @correction.describe()]
   if @summary.sent_early > 0 {
     notes.push(
       "Sent early, and so measured from the send: {@summary.sent_early.with_noun("request")}."
     )
   }
 
+  if has_range {
+    notes.push("Outside the range: {@describe_counts(@summary.outside)}")
+  }
+
   notes
+}
+
+fn Section.describe_counts(self, counts: Counts) -> Text {
+  sent = "{counts.sent.with_noun("request")} sent"
+  if @correction is :not_corrected { return "{sent}." }
+  "{sent}, {counts.never_sent.text().with_commas()} scheduled but never sent."
 }
 
 fn Correction.describe(self) -> Text {

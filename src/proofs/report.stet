@@ -1,37 +1,37 @@
 // What holds of each trace and its own section also holds of their totals, by induction.
 part of report
 
-proof fn workers_add_up(workers: [Latencies], traces: [Trace]) {
+proof fn workers_add_up(workers: [Latencies], traces: [Trace], range: Range) {
   require workers.size == traces.size
-  require every index, trace in traces { measures(workers[index], trace, whole_run) }
+  require every index, trace in traces { measures(workers[index], trace, range) }
   claim workers.flat_map(worker => worker.raw)
-    == traces.flat_map(trace => raw_latencies(trace, whole_run))
+    == traces.flat_map(trace => raw_latencies(trace, range))
   claim workers.flat_map(worker => worker.corrected)
-    == traces.flat_map(trace => corrected_latencies(trace, whole_run))
+    == traces.flat_map(trace => corrected_latencies(trace, range))
   claim workers.sum(worker => worker.never_sent)
-    == traces.sum(trace => count_never_sent(trace, whole_run))
+    == traces.sum(trace => count_never_sent(trace, range))
   claim workers.sum(worker => worker.sent_early)
-    == traces.sum(trace => count_sent_early(trace, whole_run))
+    == traces.sum(trace => count_sent_early(trace, range))
 
   if traces.size > 0 {
-    workers_add_up(workers[..traces.size - 1], traces[..traces.size - 1])
+    workers_add_up(workers[..traces.size - 1], traces[..traces.size - 1], range)
   }
 }
 
-proof fn uncorrected_sections_add_up(sections: [Section], traces: [Trace]) {
+proof fn uncorrected_sections_add_up(sections: [Section], traces: [Trace], range: Range) {
   require sections.size == traces.size
   require every index, trace in traces {
     (sections[index].correction is :not_corrected) == (trace.schedule() is none)
-      and sections[index].summary.sent == trace.requests().size
+      and sections[index].summary.sent == samples_in(trace, range).size
   }
 
   spec as_measured = sections.filter(section => section.correction is :not_corrected)
   spec unscheduled = traces.filter(trace => trace.schedule() is none)
   claim as_measured.size == unscheduled.size
   claim as_measured.sum(section => section.summary.sent)
-    == unscheduled.sum(trace => trace.requests().size)
+    == unscheduled.sum(trace => samples_in(trace, range).size)
 
   if traces.size > 0 {
-    uncorrected_sections_add_up(sections[..traces.size - 1], traces[..traces.size - 1])
+    uncorrected_sections_add_up(sections[..traces.size - 1], traces[..traces.size - 1], range)
   }
 }
