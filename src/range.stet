@@ -1,4 +1,5 @@
 // A part of a run, which is all that a report or one row of its timeline covers.
+import ./units { Count, Nanos }
 
 // How many nanoseconds into the run a request belongs. A schedule's count and its interval may each
 // be as large as an Int holds, so this needs more room.
@@ -11,4 +12,20 @@ pub const whole_run = Range { from: 0, to: none }
 
 pub fn Range.has(self, place: Place) -> Bool {
   @from <= place and not (@to is some(to) and to <= place)
+}
+
+// Splits a range into windows of one length, which are numbered from 0.
+pub data Grid { range: Range, length: Nanos } where length > 0
+
+pub fn Grid.index_of(self, place: Place) -> Count {
+  require @range.has(place)
+
+  (place - @range.from) / @length
+}
+
+// The last window stops where the range does.
+pub fn Grid.window(self, index: Size) -> Range {
+  from = @range.from + i128(index) * @length
+  next = from + @length
+  Range { from, to: if @range.to is some(to) { min(next, to) } else { next } }
 }
