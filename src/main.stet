@@ -5,7 +5,8 @@ import system
 import ./parser { Parser, Problem }
 import ./percentiles { Percent }
 import ./report { Report }
-import ./selection { Selection, is_in_order }
+import ./selection { Selection, WindowLength, is_in_order }
+import ./timeline { max_rows }
 import ./trace { Trace }
 import ./units { TypedTime, Unit }
 import ./whole_lines { CutOff, for_each_line }
@@ -17,10 +18,11 @@ const cut_off_message = "the line has no line ending, so the trace may have been
 // schedule are corrected for coordinated omission.
 data Options {
   traces: TraceFiles,
-  percents: List<Percent>,  // a percentile to print, in place of 50, 90, 99, 99.9 and 100
-  unit: Unit = :ms,         // the unit of the report
-  from: TypedTime?,         // report on the run from this time on, such as 10s or 2.5ms
-  to: TypedTime?,           // report on the run up to, but not including, this time
+  percents: List<Percent>,       // a percentile to print, in place of 50, 90, 99, 99.9 and 100
+  unit: Unit = :ms,              // the unit of the report
+  from: TypedTime?,              // report on the run from this time on, such as 10s or 2.5ms
+  to: TypedTime?,                // report on the run up to, but not including, this time
+  window_length: WindowLength?,  // add a timeline, with windows of this length
 } where is_in_order(from, to), "--to must be above --from, which defaults to 0"
 
 type TraceFiles = List<cli.File> where it.size > 0
@@ -30,11 +32,17 @@ Options is cli.Cli {
   percents as "-p --percentile PERCENT",
   unit as "-u --unit",
   from as "--from TIME",
-  to as "--to TIME"
+  to as "--to TIME",
+  window_length as "--every TIME"
 }
 
 // The ways that a run can fail. Each one holds the message for the user.
-type Failure = invalid_trace(Text) | repeated_trace(Text) | read_failed(Text) | write_failed(Text)
+type Failure =
+  | invalid_trace(Text)
+  | repeated_trace(Text)
+  | read_failed(Text)
+  | too_many_rows(Text)
+  | write_failed(Text)
 
 fn read_trace(file: cli.File) -> Trace {
   claim before for_each_line(path, _) { path.display() == file.path().display() }
@@ -119,7 +127,9 @@ fn Options.chosen_percents(self) -> List<Percent> {
   if @percents.is_empty() { default_percents } else { @percents }
 }
 
-fn Options.selection(self) -> Selection { Selection { from: @from, to: @to } }
+fn Options.selection(self) -> Selection {
+  Selection { from: @from, to: @to, window_length: @window_length }
+}
 
 fn run(options: Options) {
   // Nothing is printed until every trace has been read.
@@ -138,6 +148,12 @@ fn run(options: Options) {
 
   refuse_repeats(options.traces)
   report = read_report(options.traces, options.chosen_percents(), options.selection())
+  if report.has_too_many_rows() {
+    fail Failure.too_many_rows(
+      "--every is too short: the timeline would have more than {max_rows.with_commas()} rows"
+    )
+  }
+
   io.with_stdout(print => print(report.render(options.unit))) catch error {
     fail Failure.write_failed("the output is incomplete: {error.text()}")
   }
@@ -165,7 +181,8 @@ fn main() -> u8 {
   run(options) catch failure {
     return match failure {
       :invalid_trace(message) => report_error(1, message)
-      :repeated_trace(message) | :read_failed(message) => report_error(2, message)
+      :repeated_trace(message) | :read_failed(message) | :too_many_rows(message) =>
+        report_error(2, message)
       :write_failed(message) => report_error(3, message)
     }
   }

@@ -46,6 +46,7 @@ pub data Run {
   percents: List<Percent>,
   from: Time?,
   length: Length?,  // How far `--to` is above `--from`.
+  window: Length?,
   workers: List<Worker>,
 } where workers.size > 0
 
@@ -91,6 +92,7 @@ pub fn Run.arguments(self) -> Text {
   if @unit is some(unit) { words.push("-u {unit.name}") }
   if @typed_from() is some(from) { words.push("--from {from}") }
   if @typed_to() is some(to) { words.push("--to {to}") }
+  if @window is some(window) { words.push("--every {@typed(window.ticks, window.unit)}") }
   for index in 0..@workers.size { words.push("w{index}") }
   words.join(" ")
 }
@@ -213,6 +215,15 @@ const usual_percents: List<Percent> = [
   :max,
 ]
 
+fn Run.shares(self) -> List<Int> {
+  percents = if @percents.is_empty() { usual_percents } else { @percents }
+  percents.map(percent => percent.in_millionths())
+}
+
+fn label(share: Int) -> Text {
+  if share == 100_000_000 { "max" } else { "p{decimal(share, 6)}" }
+}
+
 fn Run.figures(self, workers: [Worker]) -> List<Text> {
   Totals { raw, corrected, unsent, .. } = @totals(workers)
   unit = @unit else :ms
@@ -222,9 +233,8 @@ fn Run.figures(self, workers: [Worker]) -> List<Text> {
   if unsent > 0 { headings.add(" with unsent ({unit.name})") }
 
   var lines: List<Text> = [headings]
-  for percent in if @percents.is_empty() { usual_percents } else { @percents } {
-    share = percent.in_millionths()
-    var row: Text = if share == 100_000_000 { "max" } else { "p{decimal(share, 6)}" }
+  for share in @shares() {
+    var row = label(share)
     row.add(" {percentile(raw, raw.size, share, unit) else "-"}")
     if is_corrected {
       row.add(" {percentile(corrected, raw.size, share, unit) else "-"}")
@@ -252,6 +262,49 @@ fn Run.section(self, title: Text, workers: [Worker]) -> List<Text> {
   [title] + @notes(workers) + @outside_note(workers) + [""] + @figures(workers)
 }
 
+fn Run.has_request_from(self, start: Int) -> Bool {
+  @totals_where(@workers, place => @is_in_range(place) and place >= start) != Totals {}
+}
+
+pub fn Run.has_too_many_rows(self) -> Bool {
+  @window is some(window) and @has_request_from(@nanos(@from_ticks() + 10_000 * window.ticks))
+}
+
+fn Run.timeline(self, window: Length) -> List<Text> {
+  var lines: List<Text> = [
+    "Timeline, every {@typed(window.ticks, window.unit)}",
+    @notes(@workers)[1],
+  ]
+  if @totals(@workers).unsent > 0 { lines.push("Never-sent requests count as never finishing.") }
+
+  unit = @unit else :ms
+  has_schedule = @workers.any(worker => worker.schedule is not none)
+  var headings = "from ({window.unit.name}) sent"
+  if has_schedule { headings.add(" never sent") }
+  for share in @shares() { headings.add(" {label(share)} ({unit.name})") }
+  lines += ["", headings]
+
+  var start = @nanos(@from_ticks())
+  while @has_request_from(start) {
+    end = start + @nanos(window.ticks)
+    Totals { corrected, unsent, .. } =
+      @totals_where(@workers, place => @is_in_range(place) and start <= place < end)
+    var row = "{decimal(start, window.unit.digits).with_commas()} {corrected.size.with_commas()}"
+    if has_schedule { row.add(" {unsent.with_commas()}") }
+    total = corrected.size + unsent
+    for share in @shares() {
+      row.add(
+        if total == 0 { " -" } else { " {percentile(corrected, total, share, unit) else "never"}" }
+      )
+    }
+
+    lines.push(row)
+    start = end
+  }
+
+  lines
+}
+
 // The report's lines, with single spaces between words.
 pub fn Run.report(self) -> List<Text> {
   var blocks = List<List<Text>>()
@@ -264,6 +317,7 @@ pub fn Run.report(self) -> List<Text> {
   }
 
   for index, worker in @workers { blocks.push(@section("Trace w{index}", [worker])) }
+  if @window is some(window) { blocks.push(@timeline(window)) }
   if @totals(@workers).unsent > 0 {
     blocks.push([
       `A request that was never sent has no latency, so "raw" and "corrected" leave it out, and may`,

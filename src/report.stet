@@ -1,4 +1,4 @@
-// Lays out the report: a section for all the requests pooled, and then one for each trace.
+// Lays out the report: a section for all the requests pooled, one for each trace, and any timeline.
 part proofs/report
 
 import printf
@@ -11,6 +11,7 @@ import ./percentiles { Percent }
 import ./range { Range }
 import ./selection { Selection }
 import ./summary { Row, Summary, never_flatters, summarize, summarize_overall, summarizes }
+import ./timeline { Timeline, TimelineRow }
 import ./trace { Trace }
 import ./units { Nanos, Unit }
 
@@ -59,6 +60,7 @@ pub type Report {
   pub readonly traces: ProofOnly<List<Trace>>,
   sections: List<Section>,
   workers: List<Latencies>,
+  timeline: Timeline?,
 }
   claim @sections.size == @traces.size and @workers.size == @traces.size
   claim every index, trace in @traces { measures(@workers[index], trace, @selection.range()) }
@@ -74,7 +76,8 @@ pub fn Report.new(
     and result.percents == old percents
     and result.selection == old selection
 
-  Report { percents, selection, traces: proof_only([]), sections: [], workers: [] }
+  timeline = selection.grid().map(grid => Timeline(grid))
+  Report { percents, selection, traces: proof_only([]), sections: [], workers: [], timeline }
 }
 
 pub fn Report.add(edit self, name: Str, trace: Trace) {
@@ -89,7 +92,12 @@ pub fn Report.add(edit self, name: Str, trace: Trace) {
   })
 
   @workers.push(latencies)
+  if edit @timeline is some(timeline) { timeline.add(trace) }
   @traces = proof_only(@traces + [trace])
+}
+
+pub fn Report.has_too_many_rows(self) -> Bool {
+  @timeline is some(timeline) and timeline.is_too_long
 }
 
 spec fn Report.has_never_sent(self) -> Bool {
@@ -97,12 +105,15 @@ spec fn Report.has_never_sent(self) -> Bool {
 }
 
 pub fn Report.render(self, unit: Unit) -> Text {
-  // The text is any range, those sections in order, and then the legend if any request in the range
-  // was never sent.
+  require not @has_too_many_rows()
+
+  // The text is any range, those sections in order, any timeline, and then the legend if any
+  // request in the range was never sent.
   claim result
     == (
       (if @selection.has_range() { [@selection.heading()] } else { [] })
         + @outline().map(section => section.render(unit, @selection.has_range()))
+        + @timeline_blocks(@outline(), unit)
         + if @has_never_sent() { [unsent_legend] } else { [] }
     ).join("\n")
 
@@ -110,6 +121,7 @@ pub fn Report.render(self, unit: Unit) -> Text {
   var blocks = List<Text>()
   if @selection.has_range() { blocks.push(@selection.heading()) }
   blocks.append(sections.map(section => section.render(unit, @selection.has_range())))
+  blocks.append(@timeline_blocks(sections, unit))
   if sections.any(section => section.summary.never_sent > 0) { blocks.push(unsent_legend) }
   blocks.join("\n")
 }
@@ -160,10 +172,14 @@ fn Section.render(self, unit: Unit, has_range: Bool) -> Text {
     "{@title}\n".bytes + @notes(has_range).flat_map(note => "  {note}\n".bytes)
   )
 
-  var text = "{@title}\n"
-  for line in @notes(has_range) { text.add("  {line}\n") }
+  lay_out(@title, @notes(has_range), @table(unit))
+}
+
+fn lay_out(title: Str, notes: [Text], figures: Str) -> Text {
+  var text = "{title}\n"
+  for line in notes { text.add("  {line}\n") }
   text.add("\n")
-  for line in @table(unit).lines() { text.add("  {line}\n") }
+  for line in figures.lines() { text.add("  {line}\n") }
   text
 }
 
@@ -231,6 +247,10 @@ fn Column.figure(self, row: Row) -> Nanos? {
   }
 }
 
+fn Column.show(self, figure: Nanos?, unit: Unit) -> Text {
+  figure.map(time => unit.show(time)) else @if_missing
+}
+
 fn Section.columns(self) -> List<Column> {
   claim result.has(:raw)
   claim result.has(:corrected) == (@correction is not :not_corrected)
@@ -245,12 +265,52 @@ fn Section.table(self, unit: Unit) -> Text {
   headings = columns.map(column => "{column.heading} ({unit.name})")
   var lines: List<List<Text>> = [["percentile"] + headings]
   for row in @summary.rows {
-    cells =
-      columns.map(column => column.figure(row).map(time => unit.show(time)) else column.if_missing)
+    cells = columns.map(column => column.show(column.figure(row), unit))
     lines.push([label(row.percent)] + cells)
   }
 
   unicode.format_table(lines, [:left, :right, :right, :right])
+}
+
+// The timeline's section, if there is one. The first of `sections` is about the same requests.
+fn Report.timeline_blocks(self, sections: [Section], unit: Unit) -> List<Text> {
+  length = @selection.window_length else return []
+  first = sections[0]
+  var notes: List<Text> = [first.correction.describe()]
+  if first.summary.never_sent > 0 { notes.push("Never-sent requests count as never finishing.") }
+
+  layout = TimelineLayout {
+    from_unit: length.unit,
+    unit,
+    has_never_sent: first.correction is not :not_corrected,
+  }
+
+  [lay_out("Timeline, every {length}", notes, layout.table(@timeline_rows(), @percents))]
+}
+
+fn Report.timeline_rows(self) -> List<TimelineRow> {
+  timeline = @timeline else return []
+  timeline.rows(@percents)
+}
+
+data TimelineLayout { from_unit: Unit, unit: Unit, has_never_sent: Bool }
+
+fn TimelineLayout.table(self, rows: [TimelineRow], percents: [Percent]) -> Text {
+  var headings: List<Text> = ["from ({@from_unit.name})", "sent"]
+  if @has_never_sent { headings.push("never sent") }
+  for percent in percents { headings.push("{label(percent)} ({@unit.name})") }
+
+  alignments = [unicode.Align.left] + List.filled(headings.size - 1, unicode.Align.right)
+  unicode.format_table([headings] + rows.map(row => @cells(row)), alignments)
+}
+
+fn TimelineLayout.cells(self, row: TimelineRow) -> List<Text> {
+  var cells: List<Text> = [@from_unit.show_exactly(row.range.from), row.sent.with_commas()]
+  if @has_never_sent { cells.push(row.never_sent.text().with_commas()) }
+
+  column: Column = if row.never_sent > 0 { :with_unsent } else { :corrected }
+  for figure in row.figures { cells.push(column.show(figure, @unit)) }
+  cells
 }
 
 fn label(percent: Percent) -> Text {

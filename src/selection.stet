@@ -1,8 +1,14 @@
-// The part of the run that the command line asks about, with its times as they were typed.
-import ./range { Place, Range }
+// The range and the windows that the command line asks for, with its times as they were typed.
+import ./range { Grid, Place, Range }
 import ./units { TypedTime }
 
-pub data Selection { from: TypedTime? = none, to: TypedTime? = none } where is_in_order(from, to)
+pub type WindowLength = TypedTime where it.nanos > 0, "must be above 0"
+
+pub data Selection {
+  from: TypedTime? = none,
+  to: TypedTime? = none,
+  window_length: WindowLength? = none,
+} where is_in_order(from, to)
 
 pub fn is_in_order(from: TypedTime?, to: TypedTime?) -> Bool {
   end = to else return true
@@ -11,6 +17,11 @@ pub fn is_in_order(from: TypedTime?, to: TypedTime?) -> Bool {
 
 pub fn Selection.range(self) -> Range {
   Range { from: @from?.nanos else 0, to: @to.map(to => Place(to.nanos)) }
+}
+
+pub fn Selection.grid(self) -> Grid? {
+  length = try @window_length
+  Grid { range: @range(), length: length.nanos }
 }
 
 // Even `--from 0s`, which leaves nothing out, makes the report say what its range is.

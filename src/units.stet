@@ -45,6 +45,14 @@ pub fn Unit.show(self, time: Nanos) -> Text {
   Thousandths.units(round_up_to_thousandths(time, self)).text().with_commas()
 }
 
+// Shows a time in this unit, with just as many decimal places as it needs.
+pub fn Unit.show_exactly(self, time: i128) -> Text {
+  require time >= 0
+
+  billionths = Int(time % @nanos) * (Unit.s.nanos / @nanos)
+  "{time / @nanos}.{billionths.zero_pad(9)}".without_trailing_zeros().with_commas()
+}
+
 // Rounds up, so that "99% finished within this time" is still true of the figure that's shown.
 fn round_up_to_thousandths(time: Nanos, unit: Unit) -> Int {
   require unit is not :ns

@@ -31,6 +31,14 @@ test "a shown time is never below the real one" {
   expect Unit.ns.show(1_001) == "1,001"
 }
 
+test "an exact time has commas, and no needless zeros" {
+  expect each(Unit.all).show_exactly(0) == "0"
+  expect Unit.ns.show_exactly(1_000) == "1,000"
+  expect Unit.ms.show_exactly(1_000_500_000) == "1,000.5"
+  expect Unit.s.show_exactly(1) == "0.000000001"
+  expect Unit.us.show_exactly(i128(Int.max_value()) * 10) == "92,233,720,368,547,758.07"
+}
+
 test "a typed time has its number, its unit and its spelling" {
   (typed, unit, nanos) = each(
     ("0ns", Unit.ns, 0),
