@@ -532,3 +532,23 @@ test "too many rows don't hide a later trace that's invalid" with scenarios {
       == refusal(1, "empty: the trace ends before its column names")
   })
 }
+
+// The words of each line that a successful run prints.
+fn printed_words(arguments: Str) -> List<List<Text>> {
+  result = run_command(arguments)
+  expect result.exit_code == 0
+  result.stdout.lines().map(line => line.words().map(word => "{word}"))
+}
+
+test "each row of a timeline is what I get by asking for just its part" with scenarios {
+  with_tool(() => {
+    lines = printed_words("--from 1ms --to 91ms --every 13ms -p 50 paced unpaced")
+    headings = lines.find_where(line => line is ["from", ..]) else panic("there's a timeline")
+    for index in 0..7 {
+      from = 1 + index * 13
+      alone = printed_words("--from {from}ms --to {min(from + 13, 91)}ms -p 50 paced unpaced")
+      (counts, p50) = (alone[3], alone[8])
+      expect lines[headings + 1 + index] == ["{from}", counts[0], counts[3], p50[p50.size - 1]]
+    }
+  })
+}

@@ -29,3 +29,27 @@ All 2 traces, pooled
   p99            1.000         980.999           981.989
   max            1.000       1,000.999             never
 END
+
+# Prints the timeline's rows, with single spaces between their cells.
+timeline_rows() {
+  "$PROGRAM" -p 50 -p 100 "$@" > report
+  sed -n '/^  from (/,/^$/p' report | awk 'NR > 1 && NF { $1 = $1; print }'
+}
+
+# These are the most rows that a timeline may have. Each tenth one gets an unpaced request.
+timeline_rows --from 1s --to 1001s --every 100ms paced unpaced > rows
+test "$(awk '{ sent += $2; unsent += $3 } END { print NR, sent, unsent }' rows)" = '10000 1000000 1000'
+sed -n '1,2p; 9990,9991p; $p' rows > some_rows
+diff - some_rows <<'END'
+1,000 101 0 2.049 2.099
+1,100 100 0 2.149 2.199
+999,900 100 0 1,000.949 1,000.999
+1,000,000 1 100 never never
+1,000,900 0 100 never never
+END
+
+# This would take centuries if each slot were visited.
+printf 'unit ns\nschedule start=0 interval=1000 count=9000000000000000000\n' > huge
+printf 'slot,sent,finished\n8999999999999999999,5,6\n' >> huge
+timeline_rows --every 900000000s huge > rows
+test "$(tail -n 1 rows)" = '8,999,100,000,000 1 899,999,999,999,999 never never'
