@@ -1,6 +1,6 @@
 // The latencies of the requests in a range, and counts of all the other requests.
 import ./range { Range, whole_run }
-import ./samples { Sample, for_each_sample, samples_of }
+import ./samples { Sample, Samples, samples_of }
 import ./trace { Trace }
 import ./units { Count, Nanos }
 
@@ -19,6 +19,10 @@ pub type Latencies {
   claim every index in 0..@raw.size { @raw[index] <= @corrected[index] }
 
 pub spec fn samples_in(trace: Trace, range: Range) -> [Sample] {
+  claim if trace.schedule() is some(schedule) {
+    result.size == trace.slots().count(slot => range.has(schedule.place(slot)))
+  }
+
   samples_of(trace).filter(sample => range.has(sample.place))
 }
 
@@ -59,8 +63,23 @@ pub spec fn measures(latencies: Latencies, trace: Trace, range: Range) -> Bool {
 pub fn measure(trace: Trace, range: Range = whole_run) -> Latencies {
   claim measures(result, trace, range)
 
+  // No request is lost or counted twice, and none that was sent is counted as never sent.
+  claim result.raw.size + result.outside.sent == trace.requests().size
+  claim result.never_sent + result.outside.never_sent
+    == if trace.schedule() is some(schedule) { schedule.count - trace.requests().size } else { 0 }
+
   var raw = List<Nanos>(), corrected = List<Nanos>(), sent_early = 0, sent_outside = 0
-  for_each_sample(trace, sample => {
+  samples = Samples(trace)
+  for index in 0..samples.size() {
+    spec done = samples_of(trace)[..index]
+    spec inside = done.filter(each => range.has(each.place))
+
+    invariant raw == inside.map(each => each.raw)
+    invariant corrected == inside.map(each => each.corrected)
+    invariant sent_early == inside.count(each => each.is_early)
+    invariant sent_outside == done.count(each => not range.has(each.place))
+
+    sample = samples.at(index)
     if range.has(sample.place) {
       raw.push(sample.raw)
       corrected.push(sample.corrected)
@@ -68,7 +87,7 @@ pub fn measure(trace: Trace, range: Range = whole_run) -> Latencies {
     } else {
       sent_outside += 1
     }
-  })
+  }
 
   never_sent = trace.never_sent_in(range, sent: raw.size)
   outside = Counts { sent: sent_outside, never_sent: trace.never_sent() - never_sent }

@@ -11,7 +11,7 @@ pub data Range { from: Place, to: Place? } where if to is some(end) { from < end
 pub const whole_run = Range { from: 0, to: none }
 
 pub fn Range.has(self, place: Place) -> Bool {
-  @from <= place and not (@to is some(to) and to <= place)
+  if @to is some(to) { @from <= place < to } else { @from <= place }
 }
 
 // Splits a range into windows of one length, which are numbered from 0.

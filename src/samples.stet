@@ -10,6 +10,14 @@ pub data Sample { place: Place, raw: Nanos, corrected: Nanos, is_early: Bool }
 // A trace has one sample for each request that was sent. Without a schedule, nothing is corrected
 // or early.
 pub spec fn samples_of(trace: Trace) -> [Sample] {
+  opaque
+
+  claim result.size == trace.requests().size
+  claim every sample in result { sample.raw <= sample.corrected }
+  claim if trace.schedule() is some(schedule) {
+    every index, sample in result { sample.place == schedule.place(trace.slots()[index]) }
+  }
+
   match trace {
     :unscheduled(requests) => requests.map(request => Sample {
       place: request.sent - earliest_send(requests),
@@ -29,22 +37,51 @@ pub spec fn samples_of(trace: Trace) -> [Sample] {
   }
 }
 
-// Passes on the trace's samples in turn, since a list of them would be larger than the trace.
-pub fn for_each_sample(trace: Trace, handle: fn(Sample)) {
-  match trace {
-    :unscheduled(requests) => {
-      if requests.is_empty() { return }
-      start = earliest_send(requests)
-      for request in requests { handle(unscheduled_sample(start, request)) }
-    }
-    :scheduled(scheduled) => for slot, request in scheduled.requests {
-      handle(scheduled_sample(scheduled.schedule, slot, request))
-    }
+// Works out a trace's samples as they're asked for, since a list of them would be larger than the
+// trace.
+pub type Samples { pub readonly trace: read Trace, start: Nanos }
+  claim if @trace is :unscheduled(requests) and requests.size > 0 {
+    @start == earliest_send(requests)
+  }
+
+pub fn Samples.new(trace: read Trace) -> Samples {
+  claim identical(result.trace, trace)
+
+  start = match trace {
+    :unscheduled(requests) => if requests.is_empty() { 0 } else { earliest_send(requests) }
+    :scheduled(scheduled) => scheduled.schedule.start
+  }
+
+  Samples { trace, start }
+}
+
+pub fn Samples.size(self) -> Size {
+  claim result == samples_of(@trace).size
+
+  match @trace {
+    :unscheduled(requests) => requests.size
+    :scheduled(scheduled) => scheduled.requests.size
+  }
+}
+
+pub fn Samples.at(self, index: Size) -> Sample {
+  require index < @size()
+  claim result == samples_of(@trace)[index]
+
+  match @trace {
+    :unscheduled(requests) => unscheduled_sample(@start, requests[index])
+    :scheduled(scheduled) => scheduled_sample(
+      scheduled.schedule,
+      scheduled.requests.key_at(index),
+      scheduled.requests.value_at(index),
+    )
   }
 }
 
 fn earliest_send(requests: [Request]) -> Nanos {
   require requests.size > 0
+  claim every request in requests { result <= request.sent }
+  claim any request in requests { result == request.sent }
 
   earliest = requests.min_by(request => request.sent) else panic("there's a request")
   earliest.sent

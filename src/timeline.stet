@@ -1,7 +1,7 @@
 // Pools the requests of all the traces by window, to show when in the run they were slow.
 import ./percentiles { Distribution, Percent }
 import ./range { Grid, Place, Range }
-import ./samples { for_each_sample }
+import ./samples { Samples }
 import ./trace { Trace }
 import ./units { Count, Nanos }
 
@@ -35,9 +35,11 @@ fn last_place(trace: Trace, range: Range) -> Place? {
   }
 
   var latest: Place? = none
-  for_each_sample(trace, sample => {
+  samples = Samples(trace)
+  for index in 0..samples.size() {
+    sample = samples.at(index)
     if range.has(sample.place) { latest = max(sample.place, latest else sample.place) }
-  })
+  }
 
   latest
 }
@@ -45,11 +47,13 @@ fn last_place(trace: Trace, range: Range) -> Place? {
 // One trace's requests, in the `count` windows that it needs.
 fn split(trace: Trace, grid: Grid, count: Size) -> List<Window> {
   var windows = List.filled_by(count, index => Window { range: grid.window(index) })
-  for_each_sample(trace, sample => {
+  samples = Samples(trace)
+  for index in 0..samples.size() {
+    sample = samples.at(index)
     if grid.range.has(sample.place) {
       windows[Int(grid.index_of(sample.place))].corrected.push(sample.corrected)
     }
-  })
+  }
 
   for edit window in windows {
     window.never_sent = trace.never_sent_in(window.range, sent: window.corrected.size)

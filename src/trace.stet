@@ -1,5 +1,7 @@
 // What one worker recorded: its requests, and the schedule that it declared, if any.
-import ./range { Place, Range }
+part proofs/trace
+
+import ./range { Place, Range, whole_run }
 import ./units { Nanos }
 
 pub type Positive = Int where it >= 1
@@ -32,12 +34,20 @@ pub fn Schedule.place(self, slot: Slot) -> Place { @due(slot) - @start }
 // The slots whose places are in `range`. They're worked out and not visited, since there can be far
 // more of them than a trace has lines.
 pub fn Schedule.slots_in(self, range: Range) -> Slots {
+  claim result.end <= @count
+  claim every slot in 0..@count {
+    (result.first <= slot < result.end) == range.has(@place(slot))
+  }
+
   first = @slots_before(range.from)
   end = if range.to is some(to) { @slots_before(to) } else { @count }
   Slots { first, end }
 }
 
 fn Schedule.slots_before(self, place: Place) -> Slot {
+  claim result <= @count
+  claim every slot in 0..@count { (slot < result) == (@place(slot) < place) }
+
   // This comes first, since the product below only fits for a place within the schedule.
   if place > @place(@count - 1) { return @count }
   Int((place * @pace.requests + @pace.period - 1) / @pace.period)
@@ -64,20 +74,39 @@ pub spec fn Trace.slots(self) -> [Slot] {
 
 // The place of each scheduled request that was never sent.
 pub spec fn Trace.unsent_places(self) -> [Place] {
-  :scheduled(scheduled) = self else return []
-  range_list(0, scheduled.schedule.count)
-    .filter(slot => not @slots().has(slot))
-    .map(slot => scheduled.schedule.place(slot))
+  if self is :scheduled(scheduled) { scheduled.unsent_places(scheduled.schedule.count) } else { [] }
+}
+
+// The same, for just the first `count` slots.
+spec fn ScheduledTrace.unsent_places(self, count: Int) -> [Place] {
+  if not (0 < count <= @schedule.count) { return [] }
+  slot = count - 1
+  @unsent_places(slot) + if @requests.has(slot) { [] } else { [@schedule.place(slot)] }
 }
 
 pub fn Trace.never_sent(self) -> Int {
-  if self is :scheduled(scheduled) { scheduled.never_sent() } else { 0 }
+  claim result == @unsent_places().size
+
+  :scheduled(scheduled) = self else return 0
+  spec count = scheduled.schedule.count
+  proof unsent_places_add_up(scheduled, whole_run, Slots { first: 0, end: count }, count)
+  proof filter_all(@unsent_places(), place => whole_run.has(place))
+  proof filter_all(@slots(), slot => 0 <= slot < count)
+  prove count_between(@slots(), 0, count) == @slots().size
+  scheduled.never_sent()
 }
 
 // How many of the requests in `range` were never sent, given how many were.
 pub fn Trace.never_sent_in(self, range: Range, sent: Size) -> Int {
+  proved require if @schedule() is some(schedule) {
+    sent == @slots().count(slot => range.has(schedule.place(slot)))
+  }
+
+  claim result == @unsent_places().count(place => range.has(place))
+
   :scheduled(scheduled) = self else return 0
   slots = scheduled.schedule.slots_in(range)
+  proof unsent_places_add_up(scheduled, range, slots, scheduled.schedule.count)
   slots.end - slots.first - sent
 }
 

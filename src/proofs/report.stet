@@ -12,6 +12,10 @@ proof fn workers_add_up(workers: [Latencies], traces: [Trace], range: Range) {
     == traces.sum(trace => count_never_sent(trace, range))
   claim workers.sum(worker => worker.sent_early)
     == traces.sum(trace => count_sent_early(trace, range))
+  claim workers.sum(worker => worker.outside.sent)
+    == traces.sum(trace => count_sent_outside(trace, range))
+  claim workers.sum(worker => worker.outside.never_sent)
+    == traces.sum(trace => count_never_sent_outside(trace, range))
 
   if traces.size > 0 {
     workers_add_up(workers[..traces.size - 1], traces[..traces.size - 1], range)
@@ -27,6 +31,11 @@ proof fn uncorrected_sections_add_up(sections: [Section], traces: [Trace], range
 
   spec as_measured = sections.filter(section => section.correction is :not_corrected)
   spec unscheduled = traces.filter(trace => trace.schedule() is none)
+  claim if unscheduled.size == traces.size {
+    traces.sum(trace => count_never_sent(trace, range)) == 0
+      and traces.sum(trace => count_never_sent_outside(trace, range)) == 0
+  }
+
   claim as_measured.size == unscheduled.size
   claim as_measured.sum(section => section.summary.sent)
     == unscheduled.sum(trace => samples_in(trace, range).size)

@@ -1,0 +1,31 @@
+// Never-sent requests are counted by subtraction. This shows that it's the same as visiting them.
+part of trace
+
+proof fn unsent_places_add_up(scheduled: ScheduledTrace, range: Range, slots: Slots, count: Int) {
+  require 0 <= count <= scheduled.schedule.count
+  require every slot in 0..count {
+    (slots.first <= slot < slots.end) == range.has(scheduled.schedule.place(slot))
+  }
+
+  spec used = scheduled.requests.keys()
+  claim scheduled.unsent_places(count).count(place => range.has(place))
+      + count_between(used, slots.first, min(slots.end, count))
+    == min(slots.end, count) - min(slots.first, count)
+
+  if count > 0 {
+    unsent_places_add_up(scheduled, range, slots, count - 1)
+    one_more_slot(used, slots.first, count - 1)
+  }
+}
+
+spec fn count_between(used: [Slot], first: Int, end: Int) -> Int {
+  used.count(slot => first <= slot < end)
+}
+
+proof fn one_more_slot(used: [Slot], first: Slot, end: Slot) {
+  require used.all_distinct(slot => slot)
+  claim count_between(used, first, end + 1)
+    == count_between(used, first, end) + Int(first <= end and used.has(end))
+
+  if used.size > 0 { one_more_slot(used[..used.size - 1], first, end) }
+}
