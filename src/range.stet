@@ -23,8 +23,29 @@ pub fn Grid.index_of(self, place: Place) -> Count {
   (place - @range.from) / @length
 }
 
-// The last window stops where the range does.
+// Whether `window` is the one with this number. The last window stops where the range does.
+pub spec fn Grid.has_window(self, index: Int, window: Range) -> Bool {
+  opaque
+  next = window.from + @length
+  index >= 0
+    and window.from == @range.from + index * @length
+    and window.to is some(end)
+    and end == if @range.to is some(to) { min(next, to) } else { next }
+}
+
+// A place in the range is in just one window, and any other is in none.
+pub proof fn window_has_its_places(grid: Grid, index: Int, window: Range) {
+  about grid.has_window(index, window)
+  claim if grid.has_window(index, window) {
+    every place: Place {
+      window.has(place) == (grid.range.has(place) and grid.index_of(place) == index)
+    }
+  }
+}
+
 pub fn Grid.window(self, index: Size) -> Range {
+  claim @has_window(index, result)
+
   from = @range.from + i128(index) * @length
   next = from + @length
   Range { from, to: if @range.to is some(to) { min(next, to) } else { next } }

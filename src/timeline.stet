@@ -1,8 +1,11 @@
 // Pools the requests of all the traces by window, to show when in the run they were slow.
-import ./percentiles { Distribution, Percent }
+part proofs/timeline
+
+import ./latencies { corrected_latencies, count_never_sent }
+import ./percentiles { Distribution, Percent, is_percentile }
 import ./range { Grid, Place, Range }
-import ./samples { Samples }
-import ./trace { Trace }
+import ./samples { Samples, samples_of }
+import ./trace { Schedule, Trace }
 import ./units { Count, Nanos }
 
 pub const max_rows = 10_000
@@ -12,24 +15,92 @@ data Window { range: Range, corrected: List<Nanos> = [], never_sent: Count = 0 }
 // A window's counts, and its percentiles with the requests never sent ranked after all the others.
 pub data TimelineRow { range: Range, sent: Size, never_sent: Count, figures: List<Nanos?> }
 
-// The windows run through the last that holds a request, unless that would be too many.
-pub type Timeline { pub readonly grid: Grid, pub readonly is_too_long: Bool, windows: List<Window> }
+// Whether `window` has just what a report on its range would get from `traces`.
+spec fn pools(window: Window, traces: [Trace]) -> Bool {
+  window.corrected == traces.flat_map(trace => corrected_latencies(trace, window.range))
+    and window.never_sent == traces.sum(trace => count_never_sent(trace, window.range))
+}
 
-pub fn Timeline.new(grid: Grid) -> Timeline { Timeline { grid, is_too_long: false, windows: [] } }
+spec fn are_windows(windows: [Window], grid: Grid, traces: [Trace]) -> Bool {
+  every index, window in windows {
+    grid.has_window(index, window.range) and pools(window, traces)
+  }
+}
+
+// Whether the first `count` windows hold all of a trace's requests in range, sent or not.
+pub spec fn fits(trace: Trace, grid: Grid, count: Int) -> Bool {
+  opaque
+  every place in places_of(trace) {
+    if grid.range.has(place) { grid.index_of(place) < count }
+  }
+}
+
+pub spec fn places_of(trace: Trace) -> [Place] {
+  samples_of(trace).map(sample => sample.place) + trace.unsent_places()
+}
+
+// Whether `row` has the counts of a report on its range, and its figures "with unsent".
+pub spec fn is_row_of(row: TimelineRow, traces: [Trace], percents: [Percent]) -> Bool {
+  corrected = traces.flat_map(trace => corrected_latencies(trace, row.range))
+  row.sent == corrected.size
+    and row.never_sent == traces.sum(trace => count_never_sent(trace, row.range))
+    and row.figures.size == percents.size
+    and every index, figure in row.figures {
+      is_percentile(figure, percents[index], corrected, row.never_sent)
+    }
+}
+
+// The windows run through the last that holds a request, unless that would be too many.
+pub type Timeline {
+  pub readonly grid: Grid,
+  pub readonly is_too_long: Bool,
+  windows: List<Window>,
+  pub readonly traces: ProofOnly<List<Trace>>,
+}
+  claim @is_too_long or are_windows(@windows, @grid, @traces)
+  claim @windows.size <= max_rows
+  claim every count in 0..=max_rows {
+    (every trace in @traces { fits(trace, @grid, count) })
+      == (not @is_too_long and @windows.size <= count)
+  }
+
+pub fn Timeline.new(grid: Grid) -> Timeline {
+  claim result.grid == grid and result.traces == []
+
+  Timeline { grid, is_too_long: false, windows: [], traces: proof_only([]) }
+}
 
 pub fn Timeline.add(edit self, trace: Trace) {
+  claim @grid == old @grid and identical(@traces, old @traces + [trace])
+
   needed = windows_needed(trace, @grid)
   if needed > max_rows { @is_too_long = true }
-  if not @is_too_long { merge(edit @windows, split(trace, @grid, Size(needed))) }
+  if not @is_too_long {
+    added = split(trace, @grid, Size(needed))
+    merge(edit @windows, added)
+    proof merging_pools(old @windows, added, @windows, @grid, @traces, trace)
+  }
+
+  @traces = proof_only(@traces + [trace])
 }
 
 fn windows_needed(trace: Trace, grid: Grid) -> Count {
+  claim every count: Int {
+    if count >= 0 { fits(trace, grid, count) == (result <= count) }
+  }
+
   if last_place(trace, grid.range) is some(place) { grid.index_of(place) + 1 } else { 0 }
 }
 
 // The place of the last request in `range`, sent or not.
 fn last_place(trace: Trace, range: Range) -> Place? {
+  claim if result is some(found) { range.has(found) and places_of(trace).has(found) }
+  claim every place in places_of(trace) {
+    if range.has(place) { result is some(found) and place <= found }
+  }
+
   if trace is :scheduled(scheduled) {
+    proof places_are_the_slots(trace, scheduled.schedule)
     slots = scheduled.schedule.slots_in(range)
     return if slots.first < slots.end { scheduled.schedule.place(slots.end - 1) } else { none }
   }
@@ -37,7 +108,13 @@ fn last_place(trace: Trace, range: Range) -> Place? {
   var latest: Place? = none
   samples = Samples(trace)
   for index in 0..samples.size() {
+    invariant if latest is some(found) { range.has(found) and places_of(trace).has(found) }
+    invariant every done in samples_of(trace)[..index] {
+      if range.has(done.place) { latest is some(found) and done.place <= found }
+    }
+
     sample = samples.at(index)
+    prove places_of(trace)[index] == sample.place
     if range.has(sample.place) { latest = max(sample.place, latest else sample.place) }
   }
 
@@ -46,16 +123,34 @@ fn last_place(trace: Trace, range: Range) -> Place? {
 
 // One trace's requests, in the `count` windows that it needs.
 fn split(trace: Trace, grid: Grid, count: Size) -> List<Window> {
+  claim result.size == count and are_windows(result, grid, [trace])
+
   var windows = List.filled_by(count, index => Window { range: grid.window(index) })
   samples = Samples(trace)
   for index in 0..samples.size() {
+    invariant windows.size == count
+    invariant every number, window in windows { grid.has_window(number, window.range) }
+    invariant every window in windows {
+      window.corrected
+        == samples_of(trace)[..index]
+          .filter(each => window.range.has(each.place))
+          .map(each => each.corrected)
+    }
+
     sample = samples.at(index)
     if grid.range.has(sample.place) {
       windows[Int(grid.index_of(sample.place))].corrected.push(sample.corrected)
     }
   }
 
-  for edit window in windows {
+  for index, edit window in windows {
+    invariant windows.size == count
+    invariant every number, each in windows {
+      grid.has_window(number, each.range)
+        and each.corrected == corrected_latencies(trace, each.range)
+        and if number < index { each.never_sent == count_never_sent(trace, each.range) }
+    }
+
     window.never_sent = trace.never_sent_in(window.range, sent: window.corrected.size)
   }
 
@@ -63,7 +158,11 @@ fn split(trace: Trace, grid: Grid, count: Size) -> List<Window> {
 }
 
 fn merge(edit pooled: List<Window>, added: [Window]) {
+  claim is_merged(old pooled, added, pooled)
+
   for index, window in added {
+    invariant is_merged(old pooled, added[..index], pooled)
+
     if index < pooled.size {
       pooled[index].corrected.extend(window.corrected)
       pooled[index].never_sent += window.never_sent
@@ -75,6 +174,12 @@ fn merge(edit pooled: List<Window>, added: [Window]) {
 
 pub fn Timeline.rows(self, percents: [Percent]) -> List<TimelineRow> {
   require not @is_too_long
+  claim every index, row in result {
+    @grid.has_window(index, row.range) and is_row_of(row, @traces, percents)
+  }
+
+  claim every trace in @traces { fits(trace, @grid, result.size) }
+  claim result.size == 0 or any trace in @traces { not fits(trace, @grid, result.size - 1) }
 
   @windows.map(window => window.row(percents))
 }

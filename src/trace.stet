@@ -79,6 +79,14 @@ pub spec fn Trace.unsent_places(self) -> [Place] {
 
 // The same, for just the first `count` slots.
 spec fn ScheduledTrace.unsent_places(self, count: Int) -> [Place] {
+  claim if count <= @schedule.count {
+    every slot in 0..count { @requests.has(slot) or result.has(@schedule.place(slot)) }
+  }
+
+  claim every place in result {
+    any slot in 0..@schedule.count { place == @schedule.place(slot) }
+  }
+
   if not (0 < count <= @schedule.count) { return [] }
   slot = count - 1
   @unsent_places(slot) + if @requests.has(slot) { [] } else { [@schedule.place(slot)] }
