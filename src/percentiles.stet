@@ -32,6 +32,19 @@ pub spec fn is_percentile(
   }
 }
 
+// That definition allows only one answer.
+pub proof fn percentile_is_unique(
+  one: Nanos?,
+  other: Nanos?,
+  percent: Percent,
+  latencies: [Nanos],
+  unfinished: Int,
+) {
+  require is_percentile(one, percent, latencies, unfinished)
+  require is_percentile(other, percent, latencies, unfinished)
+  claim one == other
+}
+
 pub type Distribution { pub readonly ascending: List<Nanos> }
   claim @ascending.sorted((a, b) => a < b)
 

@@ -7,11 +7,11 @@ import ./latencies {
   Counts, Latencies, corrected_latencies, count_never_sent, count_never_sent_outside,
   count_sent_early, count_sent_outside, measure, measures, raw_latencies, samples_in,
 }
-import ./percentiles { Percent }
-import ./range { Range }
+import ./percentiles { Percent, percentile_is_unique }
+import ./range { Grid, Place, Range }
 import ./selection { Selection }
 import ./summary { Row, Summary, never_flatters, summarize, summarize_overall, summarizes }
-import ./timeline { Timeline, TimelineRow }
+import ./timeline { Timeline, TimelineRow, fits, is_row_of, places_of }
 import ./trace { Trace }
 import ./units { Nanos, Unit }
 
@@ -67,6 +67,8 @@ pub type Report {
   claim every index, trace in @traces {
     describes(@sections[index], [trace], @selection.range(), @percents)
   }
+  claim @timeline?.grid == @selection.grid()
+  claim if @timeline is some(timeline) { identical(timeline.traces, @traces) }
 
 pub fn Report.new(
   take percents: List<Percent>,
@@ -97,6 +99,9 @@ pub fn Report.add(edit self, name: Str, trace: Trace) {
 }
 
 pub fn Report.has_too_many_rows(self) -> Bool {
+  claim result
+    == (@selection.grid() is some(grid) and any trace in @traces { not fits(trace, grid, 10_000) })
+
   @timeline is some(timeline) and timeline.is_too_long
 }
 
@@ -274,6 +279,8 @@ fn Section.table(self, unit: Unit) -> Text {
 
 // The timeline's section, if there is one. The first of `sections` is about the same requests.
 fn Report.timeline_blocks(self, sections: [Section], unit: Unit) -> List<Text> {
+  claim result.size == Int(@selection.window_length is not none)
+
   length = @selection.window_length else return []
   first = sections[0]
   var notes: List<Text> = [first.correction.describe()]
@@ -289,8 +296,25 @@ fn Report.timeline_blocks(self, sections: [Section], unit: Unit) -> List<Text> {
 }
 
 fn Report.timeline_rows(self) -> List<TimelineRow> {
+  claim every row in result { is_row_of(row, @traces, @percents) }
+
+  // The rows are the windows in order, through the last that holds a request.
+  claim if @selection.grid() is some(grid) {
+    (every index, row in result { grid.has_window(index, row.range) })
+      and (result.size == 0 or any trace in @traces { not fits(trace, grid, result.size - 1) })
+  }
+
+  // Each request in the range, sent or not, is in exactly one row, and each of the rest is in none.
+  claim @selection.window_length is none or every trace in @traces {
+    every place in places_of(trace) {
+      result.count(row => row.range.has(place)) == Int(@selection.range().has(place))
+    }
+  }
+
   timeline = @timeline else return []
-  timeline.rows(@percents)
+  rows = timeline.rows(@percents)
+  proof requests_have_one_row(rows, timeline.grid, @traces)
+  rows
 }
 
 data TimelineLayout { from_unit: Unit, unit: Unit, has_never_sent: Bool }

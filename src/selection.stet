@@ -16,6 +16,12 @@ pub fn is_in_order(from: TypedTime?, to: TypedTime?) -> Bool {
 }
 
 pub fn Selection.range(self) -> Range {
+  claim every place: Place {
+    result.has(place)
+      == not ((@from is some(from) and place < from.nanos)
+        or (@to is some(to) and place >= to.nanos))
+  }
+
   Range { from: @from?.nanos else 0, to: @to.map(to => Place(to.nanos)) }
 }
 

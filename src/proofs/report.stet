@@ -1,4 +1,5 @@
-// What holds of each trace and its own section also holds of their totals, by induction.
+// What holds of each trace and its own section also holds of their totals, by induction. The
+// timeline's rows agree with those totals.
 part of report
 
 proof fn workers_add_up(workers: [Latencies], traces: [Trace], range: Range) {
@@ -43,4 +44,60 @@ proof fn uncorrected_sections_add_up(sections: [Section], traces: [Trace], range
   if traces.size > 0 {
     uncorrected_sections_add_up(sections[..traces.size - 1], traces[..traces.size - 1], range)
   }
+}
+
+// A timeline's row has the counts and figures of a section on just that part of the range.
+pub proof fn row_matches_its_own_section(
+  row: TimelineRow,
+  section: Section,
+  traces: [Trace],
+  percents: [Percent],
+) {
+  require is_row_of(row, traces, percents), describes(section, traces, row.range, percents)
+  claim row.sent == section.summary.sent and row.never_sent == section.summary.never_sent
+  claim row.figures == section.summary.rows.map(each => each.with_unsent)
+
+  spec corrected = traces.flat_map(trace => corrected_latencies(trace, row.range))
+  latencies_come_in_pairs(traces, row.range)
+  prove every index, each in section.summary.rows { row.figures[index] == each.with_unsent } by {
+    percentile_is_unique(
+      row.figures[index],
+      each.with_unsent,
+      percents[index],
+      corrected,
+      row.never_sent,
+    )
+  }
+}
+
+proof fn latencies_come_in_pairs(traces: [Trace], range: Range) {
+  claim traces.flat_map(trace => corrected_latencies(trace, range)).size
+    == traces.flat_map(trace => raw_latencies(trace, range)).size
+
+  if traces.size > 0 { latencies_come_in_pairs(traces[..traces.size - 1], range) }
+}
+
+proof fn requests_have_one_row(rows: [TimelineRow], grid: Grid, traces: [Trace]) {
+  require every index, row in rows { grid.has_window(index, row.range) }
+  require every trace in traces { fits(trace, grid, rows.size) }
+  claim every trace in traces {
+    every place in places_of(trace) {
+      rows.count(row => row.range.has(place)) == Int(grid.range.has(place))
+    }
+  }
+
+  prove every place: Place {
+    rows.count(row => row.range.has(place))
+      == Int(grid.range.has(place) and grid.index_of(place) < rows.size)
+  } by {
+    place_has_one_row(rows, grid, place)
+  }
+}
+
+proof fn place_has_one_row(rows: [TimelineRow], grid: Grid, place: Place) {
+  require every index, row in rows { grid.has_window(index, row.range) }
+  claim rows.count(row => row.range.has(place))
+    == Int(grid.range.has(place) and grid.index_of(place) < rows.size)
+
+  if rows.size > 0 { place_has_one_row(rows[..rows.size - 1], grid, place) }
 }
