@@ -108,13 +108,7 @@ fn last_place(trace: Trace, range: Range) -> Place? {
   var latest: Place? = none
   samples = Samples(trace)
   for index in 0..samples.size() {
-    invariant if latest is some(found) { range.has(found) and places_of(trace).has(found) }
-    invariant every done in samples_of(trace)[..index] {
-      if range.has(done.place) { latest is some(found) and done.place <= found }
-    }
-
     sample = samples.at(index)
-    prove places_of(trace)[index] == sample.place
     if range.has(sample.place) { latest = max(sample.place, latest else sample.place) }
   }
 
@@ -128,7 +122,6 @@ fn split(trace: Trace, grid: Grid, count: Size) -> List<Window> {
   var windows = List.filled_by(count, index => Window { range: grid.window(index) })
   samples = Samples(trace)
   for index in 0..samples.size() {
-    invariant windows.size == count
     invariant every number, window in windows { grid.has_window(number, window.range) }
     invariant every window in windows {
       window.corrected
@@ -144,7 +137,6 @@ fn split(trace: Trace, grid: Grid, count: Size) -> List<Window> {
   }
 
   for index, edit window in windows {
-    invariant windows.size == count
     invariant every number, each in windows {
       grid.has_window(number, each.range)
         and each.corrected == corrected_latencies(trace, each.range)
@@ -161,8 +153,6 @@ fn merge(edit pooled: List<Window>, added: [Window]) {
   claim is_merged(old pooled, added, pooled)
 
   for index, window in added {
-    invariant is_merged(old pooled, added[..index], pooled)
-
     if index < pooled.size {
       pooled[index].corrected.extend(window.corrected)
       pooled[index].never_sent += window.never_sent

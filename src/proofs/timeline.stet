@@ -37,11 +37,9 @@ proof fn merging_pools(
   require is_merged(before, added, after)
   claim are_windows(after, grid, traces + [trace])
 
-  prove every index, window in after { grid.has_window(index, window.range) }
   prove every index, window in after { pools(window, traces + [trace]) } by {
     later_window_is_empty(traces, grid, before.size, index, window.range)
     later_window_is_empty([trace], grid, added.size, index, window.range)
-    prove if index < added.size { window.range == added[index].range }
   }
 }
 
@@ -51,8 +49,6 @@ proof fn later_window_is_empty(traces: [Trace], grid: Grid, count: Int, index: I
 
   if index >= count and traces.last() is some(trace) {
     later_window_is_empty(traces[..traces.size - 1], grid, count, index, window)
-    prove every place in places_of(trace) { not window.has(place) }
     prove places_of(trace).count(place => window.has(place)) == 0
-    prove corrected_latencies(trace, window) == [] and count_never_sent(trace, window) == 0
   }
 }

@@ -12,20 +12,9 @@ proof fn unsent_places_add_up(scheduled: ScheduledTrace, range: Range, slots: Sl
       + count_between(used, slots.first, min(slots.end, count))
     == min(slots.end, count) - min(slots.first, count)
 
-  if count > 0 {
-    unsent_places_add_up(scheduled, range, slots, count - 1)
-    one_more_slot(used, slots.first, count - 1)
-  }
+  if count > 0 { unsent_places_add_up(scheduled, range, slots, count - 1) }
 }
 
 spec fn count_between(used: [Slot], first: Int, end: Int) -> Int {
   used.count(slot => first <= slot < end)
-}
-
-proof fn one_more_slot(used: [Slot], first: Slot, end: Slot) {
-  require used.all_distinct(slot => slot)
-  claim count_between(used, first, end + 1)
-    == count_between(used, first, end) + Int(first <= end and used.has(end))
-
-  if used.size > 0 { one_more_slot(used[..used.size - 1], first, end) }
 }
