@@ -289,7 +289,7 @@ fn Report.timeline_blocks(self, sections: [Section], unit: Unit) -> List<Text> {
   layout = TimelineLayout {
     from_unit: length.unit,
     unit,
-    has_never_sent: first.correction is not :not_corrected,
+    has_schedule: first.correction is not :not_corrected,
   }
 
   [lay_out("Timeline, every {length}", notes, layout.table(@timeline_rows(), @percents))]
@@ -317,11 +317,11 @@ fn Report.timeline_rows(self) -> List<TimelineRow> {
   rows
 }
 
-data TimelineLayout { from_unit: Unit, unit: Unit, has_never_sent: Bool }
+data TimelineLayout { from_unit: Unit, unit: Unit, has_schedule: Bool }
 
 fn TimelineLayout.table(self, rows: [TimelineRow], percents: [Percent]) -> Text {
   var headings: List<Text> = ["from ({@from_unit.name})", "sent"]
-  if @has_never_sent { headings.push("never sent") }
+  if @has_schedule { headings.push("never sent") }
   for percent in percents { headings.push("{label(percent)} ({@unit.name})") }
 
   alignments = [unicode.Align.left] + List.filled(headings.size - 1, unicode.Align.right)
@@ -330,7 +330,7 @@ fn TimelineLayout.table(self, rows: [TimelineRow], percents: [Percent]) -> Text 
 
 fn TimelineLayout.cells(self, row: TimelineRow) -> List<Text> {
   var cells: List<Text> = [@from_unit.show_exactly(row.range.from), row.sent.with_commas()]
-  if @has_never_sent { cells.push(row.never_sent.text().with_commas()) }
+  if @has_schedule { cells.push(row.never_sent.text().with_commas()) }
 
   column: Column = if row.never_sent > 0 { :with_unsent } else { :corrected }
   for figure in row.figures { cells.push(column.show(figure, @unit)) }
