@@ -21,7 +21,8 @@ A section for each trace follows. Without `-p`, it prints p50, p90, p99, p99.9 a
 
 It exits with 1 for an invalid trace, 2 for a wrong command line or an unreadable file, and 3 if the
 report couldn't be written, or 141 if its pipe was closed. It holds every latency in memory: 20
-million requests in four traces took about 6 seconds and 1.1 GB.
+million requests in four traces took about 6 seconds and 1.1 GB, or 1.4 GB with a timeline of
+10,000 rows.
 
 ## Traces
 
@@ -43,7 +44,9 @@ million requests in four traces took about 6 seconds and 1.1 GB.
    was never sent. List a request that failed or timed out too, with the time when the worker gave
    up as its finish.
 5. Every line is UTF-8, even a comment, and ends with LF or CR LF, even the last. A trace with no
-   final line ending is refused, since it may have been cut off partway through a number.
+   final line ending is refused, since it may have been cut off partway through a number. There's
+   no end marker, so a trace that was cut off exactly between two lines passes for a whole one. Its
+   lost lines go unnoticed, or with a schedule count as never sent.
 
 ## Figures
 
@@ -55,6 +58,41 @@ million requests in four traces took about 6 seconds and 1.1 GB.
 - **with unsent** appears if some scheduled requests were never sent. They have no latency, so the
   other columns leave them out, and may look too good. This column counts them as never finishing,
   and shows `never` where the percentile falls among them.
+
+## Part of a run, and a timeline
+
+`--from TIME`, `--to TIME` and `--every TIME` work alone or together. TIME is a number as in a trace,
+followed directly by its unit, such as `10s` or `2.5ms`. They go by each request's **place**:
+
+- With a schedule, it's the due time minus the schedule's start, whether the request went out late,
+  early or never.
+- Without one, it's the send time minus that trace's earliest send.
+
+**This treats the workers as starting together,** whatever their clocks say.
+
+The range holds the places from `--from` (or 0) up to, but not including, `--to` (or with no end).
+Every figure and count of requests covers only the range, and each section notes how many were
+outside it. Latencies are never cut short at its edges, and every trace is still checked in full.
+
+`--every` adds a timeline of all the traces pooled, in windows of that length that begin at `--from`:
+
+    $ tmp/main --from 10ms --every 20ms -p 50 -p 100 examples/paced.trace
+    Range: from 10ms to the end
+    …
+    Timeline, every 20ms
+      Corrected: latencies run from when each request was due.
+      Never-sent requests count as never finishing.
+
+      from (ms)  sent  never sent  p50 (ms)  max (ms)
+      10            2           0     2.000     2.500
+      30            2           0    44.000    52.000
+      50            2           0    28.500    36.000
+      70            2           0    20.000    20.500
+      90            0           1     never     never
+
+Its percentiles are worked out as "with unsent" is, and an empty window shows `-`. The rows run
+through the last window that holds a request, sent or not. More than 10,000 rows exits with 2, and
+prints no figures.
 
 ## What's proved, and what's tested
 
@@ -75,35 +113,43 @@ between two lines isn't noticed.
 
 **Proved of the figures, for the traces as they were read:**
 
-- Each request has the raw and the corrected latency defined above, and with no schedule they're the
-  same.
+- Each request has the place and the raw and corrected latencies defined above, whatever the range
+  or the windows. With no schedule, its two latencies are the same.
 - Each percentile, in all three columns, meets the definition above.
 - Each trace has a section of its own, and reaches the pool exactly once. The overall percentiles
-  are those of all the workers' individual requests.
+  are those of all the workers' individual requests in the range.
 - A corrected percentile is never below the raw one, nor one with unsent below the corrected one.
-- A schedule's sent and never-sent requests add up to its count.
+- A schedule's sent and never-sent requests, inside the range and outside it, add up to its count.
+  Only a slot with no line counts as never sent.
+- Every request, sent or not, is counted exactly once: outside the range, or inside it and in exactly
+  one row of any timeline.
+- A timeline's row has the counts, and the figures "with unsent", of a report on just its window.
+- The rows are the windows in order, through the last that holds a request. A timeline is too long
+  exactly when that would take more than 10,000.
 
 **Proved of the command:**
 
 - It reads one trace from each file that's named, and prints no figures unless every read reached
   the end of its file with no error, and the parser refused no line.
 - If it exits with 0, other than for help, it printed the report on just those traces: the pool's
-  section if there are several, and then each trace's.
+  section if there are several, then each trace's, and then any timeline.
 - A section's notes say "Corrected" if all its traces declared a schedule, "Not corrected" if none
-  did, and otherwise "Partly corrected". They give the count of never-sent requests if there are
-  any.
-- The legend on never-sent requests is printed exactly when there are some.
+  did, and otherwise "Partly corrected". They give the count of never-sent requests in the range if
+  there are any.
+- The legend on never-sent requests is printed exactly when the range has some.
 
-The proofs stop at a section's table. The choice of its columns is proved, and so is the rounding
-for display, which only goes up, and by less than the last digit. Writing the figures out and
-placing them is only tested. So are the titles, the rest of the notes' words and numbers, parsing
-the command line, the usual percentiles, refusing a repeated file, which exit code a failure gets,
-and that a valid run succeeds.
+The proofs stop at the tables. The choice of a trace's or the pool's columns is proved, and so is the
+rounding for display, which only goes up, and by less than the last digit. Writing the figures out
+and placing them is only tested, as is all of the timeline's text. So are the titles, the range's
+line and when it and its notes appear, the rest of the notes' words and numbers, parsing the command
+line and passing on its times, the usual percentiles, refusing a repeated file, which exit code a
+failure gets, and that a valid run succeeds.
 
 The tests compare every line of the report with a simple model, on generated runs with intervals and
-rates, mixed units and any percentiles. They fail the disk at each call, cut a trace off at each
-byte of a line, shrink, grow and overwrite one at each step of its read, and run two million
-requests through the built program.
+rates, mixed units, ranges, timelines and any percentiles. They fail the disk at each call, cut a
+trace off at each byte of a line, and shrink, grow and overwrite one at each step of its read. They
+run two million requests through the built program, and split them and a huge schedule into 10,000
+windows.
 
 The claims are about runs that don't panic or run out of memory. Overflows and indexes that aren't
 proved safe are checked at run time.
