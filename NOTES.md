@@ -1,5 +1,10 @@
 # Notes
 
+## Open question
+- Where should `--limit` report requests that were never sent? The ticket's lines have no place for
+  them, and a limit can pass in spite of them, but rule 6 says that they're always reported. For now
+  they're counted on standard error, so that standard output has just a line for each limit.
+
 ## Rules that must always hold
 1. A scheduled request's corrected latency runs from when it should have gone out, or from when it
    did if that was sooner.
@@ -17,6 +22,9 @@
    into a never-sent one.
 10. A timeline's row has the counts and figures that I'd get by asking for just that part of the
     range.
+11. A run that's checked against limits exits with 0 only if it meets every one of them.
+12. A verdict never depends on the unit that its figure is shown in, or on the other limits.
+13. Limits have no effect on a report that's printed without `--limit`.
 
 ## Other rules
 - A file that's given twice, under any name, is refused. Two files with equal contents are two
@@ -36,3 +44,8 @@
   range too, and in the timeline.
 - A timeline with too many rows is only refused once every trace has been read, so an invalid trace
   is reported first.
+- A limit whose percentile falls among never-sent requests fails, and its figure is `never`, with no
+  unit. That includes a range in which none of the requests was sent.
+- With `--limit`, never-sent requests are counted on standard error, after the verdicts: one line if
+  the range has any, and one if any are outside it. If those lines can't be written, it exits with 3.
+- The same percentile may have several limits, and a repeated limit gets a line each time.
