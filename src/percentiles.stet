@@ -1,7 +1,10 @@
 // Nearest-rank percentiles: each one is a latency that was really seen, with no interpolation.
 import ./units { Count, Nanos }
 
-pub type Percent = Decimal(6) where 0 < it <= 100, "must be above 0 and at most 100"
+pub type Millionths = Decimal(6)
+pub type Percent = Millionths where 0 < it <= 100, "must be above 0 and at most 100"
+
+pub fn read_percent(text: Str) -> Percent? { Percent.of(try Millionths.read(text)) }
 
 const units_in_100_percent = 100_000_000
 
