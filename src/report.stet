@@ -1,5 +1,5 @@
 // Lays out the report: a section for all the requests pooled, one for each trace, and any timeline.
-part proofs/report
+part verdicts, proofs/report
 
 import printf
 import unicode
@@ -7,13 +7,14 @@ import ./latencies {
   Counts, Latencies, corrected_latencies, count_never_sent, count_never_sent_outside,
   count_sent_early, count_sent_outside, measure, measures, raw_latencies, samples_in,
 }
+import ./limit { Limit }
 import ./percentiles { Percent, percentile_is_unique }
 import ./range { Grid, Place, Range }
 import ./selection { Selection }
 import ./summary { Row, Summary, never_flatters, summarize, summarize_overall, summarizes }
 import ./timeline { Timeline, TimelineRow, fits, is_row_of, places_of }
 import ./trace { Trace }
-import ./units { Nanos, Unit }
+import ./units { Count, Nanos, Unit }
 
 // How much of a section had a schedule to be corrected against.
 type Correction = full | partial(traces: Int, requests: Int) | not_corrected
@@ -256,6 +257,11 @@ fn Column.show(self, figure: Nanos?, unit: Unit) -> Text {
   figure.map(time => unit.show(time)) else @if_missing
 }
 
+// The column that a timeline's or a limit's figure is shown as.
+fn sole_column(never_sent: Count) -> Column {
+  if never_sent > 0 { :with_unsent } else { :corrected }
+}
+
 fn Section.columns(self) -> List<Column> {
   claim result.has(:raw)
   claim result.has(:corrected) == (@correction is not :not_corrected)
@@ -332,7 +338,7 @@ fn TimelineLayout.cells(self, row: TimelineRow) -> List<Text> {
   var cells: List<Text> = [@from_unit.show_exactly(row.range.from), row.sent.with_commas()]
   if @has_schedule { cells.push(row.never_sent.text().with_commas()) }
 
-  column: Column = if row.never_sent > 0 { :with_unsent } else { :corrected }
+  column = sole_column(row.never_sent)
   for figure in row.figures { cells.push(column.show(figure, @unit)) }
   cells
 }
