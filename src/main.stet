@@ -1,7 +1,9 @@
-// The command: reads each trace that it's given, and prints one report.
+// The command: reads each trace that it's given, and prints one report, or a verdict on each limit.
 import cli
 import io
 import system
+import unix { Stderr }
+import ./limit { Limit }
 import ./parser { Parser, Problem }
 import ./percentiles { Percent }
 import ./report { Report }
@@ -23,7 +25,11 @@ data Options {
   from: TypedTime?,              // report on the run from this time on, such as 10s or 2.5ms
   to: TypedTime?,                // report on the run up to, but not including, this time
   window_length: WindowLength?,  // add a timeline, with windows of this length
-} where is_in_order(from, to), "--to must be above --from, which defaults to 0"
+  limits: List<Limit>,           // print PASS or FAIL in place of the report, as for 99=250ms
+}
+  where is_in_order(from, to), "--to must be above --from, which defaults to 0",
+    limits.is_empty() or (percents.is_empty() and window_length is none),
+    "--limit can't be given with -p or --every"
 
 type TraceFiles = List<cli.File> where it.size > 0
 
@@ -33,7 +39,8 @@ Options is cli.Cli {
   unit as "-u --unit",
   from as "--from TIME",
   to as "--to TIME",
-  window_length as "--every TIME"
+  window_length as "--every TIME",
+  limits as "--limit PERCENT=TIME"
 }
 
 // The ways that a run can fail. Each one holds the message for the user.
@@ -124,6 +131,7 @@ spec fn has_traces_read(report: Report) -> Bool {
 }
 
 fn Options.chosen_percents(self) -> List<Percent> {
+  if not @limits.is_empty() { return @limits.map(limit => limit.percent) }
   if @percents.is_empty() { default_percents } else { @percents }
 }
 
@@ -131,7 +139,8 @@ fn Options.selection(self) -> Selection {
   Selection { from: @from, to: @to, window_length: @window_length }
 }
 
-fn run(options: Options) {
+// Returns whether the run met every limit, which it does if there are none.
+fn run(options: Options) -> Bool {
   // Nothing is printed until every trace has been read.
   claim before io.with_stdout(_) { read_report returned _ }
   claim never uses Stdout except [io.with_stdout]
@@ -154,8 +163,27 @@ fn run(options: Options) {
     )
   }
 
-  io.with_stdout(print => print(report.render(options.unit))) catch error {
+  if options.limits.is_empty() {
+    print_figures(report.render(options.unit))
+    return true
+  }
+
+  judgment = report.judge(options.limits)
+  print_figures(judgment.render(options.unit))
+  for note in judgment.never_sent_notes() { print_note(note) }
+  judgment.passes()
+}
+
+fn print_figures(text: Str) {
+  io.with_stdout(print => print(text)) catch error {
     fail Failure.write_failed("the output is incomplete: {error.text()}")
+  }
+}
+
+// Notes go to standard error, so that a script can count on one line of output for each limit.
+fn print_note(note: Str) {
+  if Stderr.write("latency-corrector: {note}\n") is :failed(_) {
+    fail Failure.write_failed("the output is incomplete: a note couldn't be written")
   }
 }
 
@@ -178,7 +206,7 @@ fn main() -> u8 {
   claim result != 0 or run returned _ or any cli.read<Options> failed stop { stop.reason is :help }
 
   options = cli.read<Options>("latency-corrector") catch error { return cli.report(error) }
-  run(options) catch failure {
+  passes = run(options) catch failure {
     return match failure {
       :invalid_trace(message) => report_error(1, message)
       :repeated_trace(message) | :read_failed(message) | :too_many_rows(message) =>
@@ -187,5 +215,5 @@ fn main() -> u8 {
     }
   }
 
-  0
+  if passes { 0 } else { 4 }
 }

@@ -552,3 +552,103 @@ test "each row of a timeline is what I get by asking for just its part" with sce
     }
   })
 }
+
+fn with_limit_traces(scene: fn()) {
+  with_tool(() => {
+    write_file("a.trace", stalled.replace("3,34,36\n", "2,34,36\n3,36,37\n"))
+    write_file(
+      "b.trace",
+      "unit us\nsent,finished\n5000000,5001000\n5001000,5003000\n5003000,5006000\n5006000,5010000\n",
+    )
+    scene()
+  })
+}
+
+fn failed(stdout: Str) -> CommandResult { CommandResult { exit_code: 4, stdout } }
+
+test "limits take the report's place, and one that fails gives exit code 4" with scenarios {
+  with_limit_traces(() => {
+    expect run_command("--limit 50=20ms --limit 100=0.03s a.trace") == failed("""
+      PASS p50 16.000 ms, limit 20ms (corrected)
+      FAIL max 32.500 ms, limit 0.03s (corrected)
+
+      """)
+  })
+}
+
+test "limits are on all the traces pooled, and pass at exactly their time" with scenarios {
+  with_limit_traces(() => {
+    expect run_command("--limit 75.0=16ms --limit 50=4000us -u us a.trace b.trace") == printed("""
+      PASS p75 16,000.000 us, limit 16ms (partly corrected)
+      PASS p50 4,000.000 us, limit 4000us (partly corrected)
+
+      """)
+  })
+}
+
+test "a limit is compared to the nanosecond, and not with the figure that's shown" with scenarios {
+  with_tool(() => {
+    write_file("c.trace", "unit ns\nsent,finished\n0,1000001\n")
+    expect run_command("-u s --limit 99.9=1ms --limit 99.9=1000001ns c.trace") == failed("""
+      FAIL p99.9 0.002 s, limit 1ms (not corrected)
+      PASS p99.9 0.002 s, limit 1000001ns (not corrected)
+
+      """)
+  })
+}
+
+test "a limit covers just the range, and fails if that's empty" with scenarios {
+  with_limit_traces(() => {
+    expect run_command("--from 20ms --to 40ms -u ns --limit 100=20.0ms a.trace")
+      == printed("PASS max 16,000,000 ns, limit 20.0ms (corrected)\n")
+    expect run_command("--from 1s --limit 99=250ms a.trace")
+      == failed("FAIL p99 -, limit 250ms (corrected)\n")
+  })
+}
+
+test "a bad limit, or one with -p or --every, is refused by name" with scenarios {
+  options = each(
+    "--limit 99=250",
+    "--limit 99",
+    "--limit=",
+    "--limit 50=1s --limit 0=1s",
+    "--limit 99=250ms --every 20ms",
+    "--limit 99=250ms -p 99",
+    "--percentile 50 --limit 99=250ms",
+  )
+  with_limit_traces(() => expect_option_refused("{options} a.trace", "--limit"))
+}
+
+test "a limit's percentile is read as -p reads it" with scenarios {
+  percent = each("1e1", "+5", ".5", "5.", "1.00000000", "100.0", "1.0000001", "1e3", "0", "-5", "")
+  with_tool(() => {
+    report = run_command("--percentile={percent} unpaced")
+    verdict = run_command("--limit={percent}=1s unpaced")
+    expect verdict.exit_code == report.exit_code
+    expect verdict.stdout.words().get(1) == report.stdout.lines().last()?.words().first()
+  })
+}
+
+test "an error comes before a limit that fails" with scenarios {
+  with_limit_traces(() => {
+    write_file("bad.trace", "unit ms\nsent,finished\n0,1\n5,4\n")
+    expect run_command("--limit 50=1ms a.trace bad.trace")
+      == refusal(1, "bad.trace:4: the request finished before it was sent")
+    expect run_command("--limit 50=1ms a.trace missing")
+      == refusal(2, "missing: no such file or folder")
+
+    process = start_command("--limit 50=1ms a.trace")
+    process.close_output()
+    expect process.wait_for_exit(1m) == 141
+  })
+}
+
+test "never-sent requests are reported even if every limit passes" with scenarios {
+  with_tool(() => {
+    write_file("a.trace", stalled)
+    expect run_command("--limit 50=1s a.trace") == CommandResult {
+      stdout: "PASS p50 24.000 ms, limit 1s (corrected)\n",
+      stderr: "latency-corrector: 3 requests sent, 1 scheduled but never sent.\n",
+    }
+  })
+}

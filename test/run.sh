@@ -49,3 +49,14 @@ expect_text err 'no such file or folder'
 printf 'unit ms\nsent,finished\n0,1\n' > trace
 expect_exit 3 sh -c '"$PROGRAM" trace > /dev/full'
 expect_text err 'the output is incomplete'
+
+# Output that's lost comes before a verdict, and that includes the note on never-sent requests.
+printf 'unit ms\nschedule start=0 rate=100 count=2\nslot,sent,finished\n0,0,30\n' > trace
+expect_exit 0 "$PROGRAM" --limit 50=30ms trace
+expect_text err '1 request sent, 1 scheduled but never sent.'
+expect_exit 4 "$PROGRAM" --limit 99=30ms trace
+expect_text out 'FAIL p99 never, limit 30ms (corrected)'
+for limit in 50=30ms 99=30ms; do
+  expect_exit 3 sh -c '"$PROGRAM" --limit "$0" trace > /dev/full' "$limit"
+  expect_exit 3 sh -c '"$PROGRAM" --limit "$0" trace 2> /dev/full' "$limit"
+done
