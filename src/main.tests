@@ -652,3 +652,20 @@ test "never-sent requests are reported even if every limit passes" with scenario
     }
   })
 }
+
+test "every verdict, note and exit code matches a simple model" (
+  drawn: model.Run,
+  limits: model.Limits,
+) with scenarios {
+  ranged = model.Run { ..drawn, percents: [], window: none }
+  run = each(ranged, model.Run { ..ranged, from: none, length: none })
+  options = limits.map(limit => run.limit_option(limit)).join(" ")
+  with_tool(() => {
+    for index, worker in run.workers { write_file("w{index}", run.trace_text(worker)) }
+    expect run_command("{options} {run.arguments()}") == CommandResult {
+      exit_code: if limits.all(limit => run.meets(limit)) { 0 } else { 4 },
+      stdout: limits.map(limit => run.verdict(limit)).join(""),
+      stderr: run.never_sent_notes().map(note => "latency-corrector: {note}\n").join(""),
+    }
+  })
+}

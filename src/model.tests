@@ -39,6 +39,11 @@ pub type Millionths = Int where 1 <= it <= 100_000_000
 pub data Time { ticks: Ticks, unit: Unit }
 pub data Length { ticks: PositiveTicks, unit: Unit }
 
+// A limit is on a tick or a nanosecond to either side, so that it's often next to its figure.
+pub data Limit { percent: Percent, ticks: Ticks, nudge: Nudge, unit: Unit }
+pub type Nudge = Int where -1 <= it <= 1
+pub type Limits = List<Limit> where it.size > 0
+
 // One use of the command. Its traces are the files w0, w1 and so on.
 pub data Run {
   tick_digits: TickDigits,
@@ -326,4 +331,40 @@ pub fn Run.report(self) -> List<Text> {
   }
 
   blocks.join([""])
+}
+
+fn Run.limit_nanos(self, limit: Limit) -> Int { (@nanos(limit.ticks) + limit.nudge).abs() }
+
+fn Run.typed_limit(self, limit: Limit) -> Text {
+  "{decimal(@limit_nanos(limit), limit.unit.digits)}{limit.unit.name}"
+}
+
+pub fn Run.limit_option(self, limit: Limit) -> Text {
+  "--limit {decimal(limit.percent.in_millionths(), 6)}={@typed_limit(limit)}"
+}
+
+// It counts the requests that finished in time, and never looks at the figure.
+pub fn Run.meets(self, limit: Limit) -> Bool {
+  Totals { corrected, unsent, .. } = @totals(@workers)
+  total = corrected.size + unsent
+  in_time = corrected.count(time => time <= @limit_nanos(limit))
+  total > 0 and in_time * 100_000_000 >= limit.percent.in_millionths() * total
+}
+
+pub fn Run.verdict(self, limit: Limit) -> Text {
+  Totals { corrected, unsent, .. } = @totals(@workers)
+  (share, unit) = (limit.percent.in_millionths(), @unit else :ms)
+  total = corrected.size + unsent
+  figure = percentile(corrected, total, share, unit).map(time => "{time} {unit.name}")
+    else if total == 0 { "-" } else { "never" }
+  outcome = if @meets(limit) { "PASS" } else { "FAIL" }
+  correction = @notes(@workers)[1].cut(':').0.lower_ascii()
+  "{outcome} {label(share)} {figure}, limit {@typed_limit(limit)} ({correction})\n"
+}
+
+// The lines of the report's first section that count some never-sent requests.
+pub fn Run.never_sent_notes(self) -> List<Text> {
+  ([@notes(@workers)[0]] + @outside_note(@workers)).filter(
+    note => note.ends_with("never sent.") and not note.contains(", 0 scheduled")
+  )
 }

@@ -30,6 +30,17 @@ All 2 traces, pooled
   max            1.000       1,000.999             never
 END
 
+code=0
+"$PROGRAM" --limit 50=1499us --limit 99=981988999ns --limit 100=1000s paced unpaced > verdicts 2>&1 ||
+  code=$?
+test "$code" = 4
+diff - verdicts <<'END'
+PASS p50 1.499 ms, limit 1499us (partly corrected)
+FAIL p99 981.989 ms, limit 981988999ns (partly corrected)
+FAIL max never, limit 1000s (partly corrected)
+latency-corrector: 2,000,000 requests sent, 1,000 scheduled but never sent.
+END
+
 # Prints the timeline's rows, with single spaces between their cells.
 timeline_rows() {
   "$PROGRAM" -p 50 -p 100 "$@" > report
