@@ -6,7 +6,7 @@ import unix { Stderr }
 import ./limit { Limit }
 import ./parser { Parser, Problem }
 import ./percentiles { Percent }
-import ./report { Report }
+import ./report { Report, meets }
 import ./selection { Selection, WindowLength, is_in_order }
 import ./timeline { max_rows }
 import ./trace { Trace }
@@ -144,15 +144,35 @@ fn run(options: Options) -> Bool {
   // Nothing is printed until every trace has been read.
   claim before io.with_stdout(_) { read_report returned _ }
   claim never uses Stdout except [io.with_stdout]
+  claim read_report.calls.size <= 1
 
-  // What's printed is the report on the files that were named, and nothing else.
+  // What's printed is the report or the verdicts on the files that were named, and nothing else.
   claim if succeeds {
     any read_report(files, percents, selection) returned report {
       identical(files, options.traces)
         and percents == options.chosen_percents()
         and selection == options.selection()
-        and io.printed() == report.render(options.unit)
+        and if options.limits.is_empty() {
+          io.printed() == report.render(options.unit)
+        } else {
+          io.printed() == report.judge(options.limits).render(options.unit)
+        }
     }
+  }
+
+  claim if succeeds {
+    last read_report returned report
+      and result == every limit in options.limits {
+        meets(report.traces, options.selection().range(), limit)
+      }
+  }
+
+  // Verdicts never go without their notes on never-sent requests.
+  claim if succeeds and not options.limits.is_empty() {
+    last read_report returned report
+      and every note in report.judge(options.limits).never_sent_notes() {
+        print_note(note) returned _
+      }
   }
 
   refuse_repeats(options.traces)
@@ -182,6 +202,10 @@ fn print_figures(text: Str) {
 
 // Notes go to standard error, so that a script can count on one line of output for each limit.
 fn print_note(note: Str) {
+  claim if succeeds {
+    Stderr.write(bytes: "latency-corrector: {note}\n".bytes) returned :done
+  }
+
   if Stderr.write("latency-corrector: {note}\n") is :failed(_) {
     fail Failure.write_failed("the output is incomplete: a note couldn't be written")
   }
@@ -201,9 +225,14 @@ fn main() -> u8 {
   claim never uses Stdout except [run, cli.read, cli.report]
   claim never uses files except [files.read]
 
-  // Exit code 0 means that the report was printed, unless the command line asked for help.
-  claim if run failed _ { result != 0 }
-  claim result != 0 or run returned _ or any cli.read<Options> failed stop { stop.reason is :help }
+  // Exit code 0 means that the figures were printed and every limit was met, unless the command
+  // line asked for help. An error comes before a limit that wasn't met.
+  claim if run failed _ { result != 0 and result != 4 }
+  claim if run returned true { result == 0 }
+  claim if run returned false { result == 4 }
+  claim result != 0
+    or run returned true
+    or any cli.read<Options> failed stop { stop.reason is :help }
 
   options = cli.read<Options>("latency-corrector") catch error { return cli.report(error) }
   passes = run(options) catch failure {

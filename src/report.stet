@@ -7,8 +7,8 @@ import ./latencies {
   Counts, Latencies, corrected_latencies, count_never_sent, count_never_sent_outside,
   count_sent_early, count_sent_outside, measure, measures, raw_latencies, samples_in,
 }
-import ./limit { Limit }
-import ./percentiles { Percent, percentile_is_unique }
+import ./limit { Limit, percentile_decides }
+import ./percentiles { Percent, is_percentile, percentile_is_unique }
 import ./range { Grid, Place, Range }
 import ./selection { Selection }
 import ./summary { Row, Summary, never_flatters, summarize, summarize_overall, summarizes }

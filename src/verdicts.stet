@@ -8,13 +8,49 @@ pub fn Verdict.passes(self) -> Bool { @limit.allows(@figure) }
 
 pub type Judgment { pub readonly verdicts: List<Verdict>, pooled: Section }
 
+// Whether the requests of `traces` in `range` meet `limit`. No unit or other limit comes into it.
+pub spec fn meets(traces: [Trace], range: Range, limit: Limit) -> Bool {
+  limit.is_met(
+    traces.flat_map(trace => corrected_latencies(trace, range)),
+    traces.sum(trace => count_never_sent(trace, range)),
+  )
+}
+
 pub fn Report.judge(self, limits: [Limit]) -> Judgment {
   require @percents == limits.map(limit => limit.percent)
+  spec range = @selection.range()
+  spec raw = @traces.flat_map(trace => raw_latencies(trace, range))
+  spec corrected = @traces.flat_map(trace => corrected_latencies(trace, range))
+  spec never_sent = @traces.sum(trace => count_never_sent(trace, range))
+  claim describes(result.pooled, @traces, range, @percents)
+  claim result.passes() == every limit in limits { meets(@traces, range, limit) }
+
+  // Each limit has a verdict, in order, with the figure that a timeline's row would have.
+  claim result.verdicts.size == limits.size
+  claim every index, verdict in result.verdicts {
+    verdict.limit == limits[index]
+      and is_percentile(verdict.figure, verdict.limit.percent, corrected, never_sent)
+      and verdict.passes() == meets(@traces, range, verdict.limit)
+  }
+
+  // Correction never lets a run pass a limit that it would fail as it was measured.
+  claim every verdict in result.verdicts {
+    if verdict.passes() { verdict.limit.is_met(raw, 0) }
+  }
 
   pooled = if @sections.size == 1 { @sections[0] } else { @overall() }
+  rows = pooled.summary.rows
+  prove every index, limit in limits {
+    limit.allows(rows[index].with_unsent) == limit.is_met(corrected, never_sent)
+      and limit.allows(rows[index].raw) == limit.is_met(raw, 0)
+  } by {
+    percentile_decides(limit, rows[index].with_unsent, corrected, never_sent)
+    percentile_decides(limit, rows[index].raw, raw, 0)
+  }
+
   verdicts = List.filled_by(limits.size, index => Verdict {
     limit: limits[index],
-    figure: pooled.summary.rows[index].with_unsent,
+    figure: rows[index].with_unsent,
   })
 
   Judgment { verdicts, pooled }
@@ -23,10 +59,19 @@ pub fn Report.judge(self, limits: [Limit]) -> Judgment {
 pub fn Judgment.passes(self) -> Bool { @verdicts.all(verdict => verdict.passes()) }
 
 pub fn Judgment.render(self, unit: Unit) -> Text {
+  claim result.bytes == @verdicts.flat_map(verdict => @line(verdict, unit).bytes)
+
   @verdicts.map(verdict => @line(verdict, unit)).join("")
 }
 
 fn Judgment.line(self, verdict: Verdict, unit: Unit) -> Text {
+  claim result.starts_with(if verdict.passes() { "PASS " } else { "FAIL " })
+  claim result.ends_with(match @pooled.correction {
+    :full => "(corrected)\n"
+    :partial(_, _) => "(partly corrected)\n"
+    :not_corrected => "(not corrected)\n"
+  })
+
   outcome = if verdict.passes() { "PASS" } else { "FAIL" }
   figure = verdict.figure.map(time => "{unit.show(time)} {unit.name}")
     else sole_column(@pooled.summary.never_sent).if_missing
@@ -42,6 +87,19 @@ fn Judgment.line(self, verdict: Verdict, unit: Unit) -> Text {
 // A limit can pass in spite of never-sent requests, and its line doesn't mention them. They always
 // have to be reported, so these notes go with the lines.
 pub fn Judgment.never_sent_notes(self) -> List<Text> {
+  spec inside = @pooled.summary.never_sent
+  spec elsewhere = @pooled.summary.outside.never_sent
+  claim result.size == Int(inside > 0) + Int(elsewhere > 0)
+  claim if inside > 0 {
+    result[0].ends_with(", {inside.text().with_commas()} scheduled but never sent.")
+  }
+
+  claim if elsewhere > 0 {
+    result[result.size - 1].ends_with(
+      ", {elsewhere.text().with_commas()} scheduled but never sent."
+    )
+  }
+
   Summary { sent, never_sent, outside, .. } = @pooled.summary
   var notes = List<Text>()
   if never_sent > 0 {
