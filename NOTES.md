@@ -24,7 +24,6 @@
     range.
 11. A run that's checked against limits exits with 0 only if it meets every one of them.
 12. A verdict never depends on the unit that its figure is shown in, or on the other limits.
-13. Limits have no effect on a report that's printed without `--limit`.
 
 ## Other rules
 - A file that's given twice, under any name, is refused. Two files with equal contents are two

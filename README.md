@@ -20,9 +20,9 @@ A section for each trace follows. Without `-p`, it prints p50, p90, p99, p99.9 a
 `-u` sets the report's unit to `ns`, `us`, `ms` or `s`.
 
 It exits with 1 for an invalid trace, 2 for a wrong command line or an unreadable file, and 3 if the
-report couldn't be written, or 141 if its pipe was closed. It holds every latency in memory: 20
-million requests in four traces took about 6 seconds and 1.1 GB, or 1.4 GB with a timeline of
-10,000 rows.
+report couldn't be written, or 141 if its pipe was closed. With none of those errors, it exits with 4
+if a limit fails. It holds every latency in memory: 20 million requests in four traces took about 6
+seconds and 1.1 GB, or 1.4 GB with a timeline of 10,000 rows.
 
 ## Traces
 
@@ -94,6 +94,24 @@ Its percentiles are worked out as "with unsent" is, and an empty window shows `-
 through the last window that holds a request, sent or not. More than 10,000 rows exits with 2, and
 prints no figures.
 
+## Passing or failing a run
+
+`--limit PERCENT=TIME` prints a verdict in place of the report. PERCENT is as for `-p`, and TIME is as
+for `--from`. It may be repeated, but can't be given with `-p` or `--every`.
+
+    $ tmp/main --limit 50=20ms --limit 90=0.03s examples/paced.trace examples/unpaced.trace
+    PASS p50 20.000 ms, limit 20ms (partly corrected)
+    FAIL p90 52.000 ms, limit 0.03s (partly corrected)
+    latency-corrector: 12 requests sent, 1 scheduled but never sent.
+
+The figure is for all the traces pooled, within any `--from` and `--to`, and is worked out as "with
+unsent" is. A limit passes if that's at most TIME, compared to the nanosecond, before any rounding
+for display. It fails if the figure is `never`, or `-` because the range holds no requests. The
+command exits with 0 if every limit passes, and with 4 if any fails.
+
+Standard output has just a line for each limit. The last line above is on standard error, and only
+appears if some requests were never sent, since a limit can pass in spite of them.
+
 ## What's proved, and what's tested
 
 **Proved of each line that the parser is given:**
@@ -126,30 +144,38 @@ between two lines isn't noticed.
 - A timeline's row has the counts, and the figures "with unsent", of a report on just its window.
 - The rows are the windows in order, through the last that holds a request. A timeline is too long
   exactly when that would take more than 10,000.
+- Each limit has a verdict, in order, whose figure is the pool's "with unsent". It passes exactly
+  when the range has requests, and at least its share of them, sent or not, finished within its time.
+  So neither the unit nor another limit can change it.
+- A limit that passes would also pass on the raw latencies.
 
 **Proved of the command:**
 
 - It reads one trace from each file that's named, and prints no figures unless every read reached
   the end of its file with no error, and the parser refused no line.
-- If it exits with 0, other than for help, it printed the report on just those traces: the pool's
-  section if there are several, then each trace's, and then any timeline.
+- If it exits with 0 with no `--limit`, other than for help, it printed the report on just those
+  traces: the pool's section if there are several, then each trace's, and then any timeline.
+- With `--limit`, it exits with 0, other than for help, only if those traces meet every limit. A run
+  with no error exits with 0 if they do, and with 4 if they don't. It has then printed just a line
+  for each limit, which begins with its `PASS` or `FAIL` and ends with how much was corrected. It
+  has also written the counts of any never-sent requests, in the range and outside it.
 - A section's notes say "Corrected" if all its traces declared a schedule, "Not corrected" if none
   did, and otherwise "Partly corrected". They give the count of never-sent requests in the range if
   there are any.
-- The legend on never-sent requests is printed exactly when the range has some.
+- The report's legend on never-sent requests is printed exactly when the range has some.
 
 The proofs stop at the tables. The choice of a trace's or the pool's columns is proved, and so is the
 rounding for display, which only goes up, and by less than the last digit. Writing the figures out
-and placing them is only tested, as is all of the timeline's text. So are the titles, the range's
-line and when it and its notes appear, the rest of the notes' words and numbers, parsing the command
-line and passing on its times, the usual percentiles, refusing a repeated file, which exit code a
-failure gets, and that a valid run succeeds.
+and placing them is only tested, as is all of the timeline's text, and the middle of a limit's line.
+So are the titles, the range's line and when it and its notes appear, the rest of the notes' words
+and numbers, parsing the command line and its limits, passing on its times, the usual percentiles,
+refusing a repeated file, which exit code an error gets, and that a valid run succeeds.
 
 The tests compare every line of the report with a simple model, on generated runs with intervals and
-rates, mixed units, ranges, timelines and any percentiles. They fail the disk at each call, cut a
-trace off at each byte of a line, and shrink, grow and overwrite one at each step of its read. They
-run two million requests through the built program, and split them and a huge schedule into 10,000
-windows.
+rates, mixed units, ranges, timelines and any percentiles, and do the same for limits and their exit
+codes. They fail the disk at each call, cut a trace off at each byte of a line, and shrink, grow and
+overwrite one at each step of its read. They run two million requests through the built program,
+check them against limits, and split them and a huge schedule into 10,000 windows.
 
 The claims are about runs that don't panic or run out of memory. Overflows and indexes that aren't
 proved safe are checked at run time.
