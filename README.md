@@ -120,14 +120,9 @@ appears if some requests were never sent, since a limit can pass in spite of the
   schedule only comes from a line that begins with `schedule`.
 - After the column names, a line is accepted exactly when it's valid. Each request's line adds just
   that request, and keeps the earlier ones.
-- A blank line or a UTF-8 comment is accepted anywhere. It changes nothing, and nor does a refused
-  line.
-- A time that's written with all its places, down to the nanosecond, is read exactly.
-
-Only tested: splitting a file into lines and passing on every one, refusing a file that ends inside a
-line or changes during the read, other spellings of a time (such as `1.5` or `1e-3`), which times
-are refused, accepting a valid header, and the error messages. A trace that was cut off exactly
-between two lines isn't noticed.
+- A blank line or a UTF-8 comment is accepted anywhere, and changes nothing. A refused line changes
+  nothing either.
+- A time that's written out to the nanosecond, such as `1.500000` in ms, is read exactly.
 
 **Proved of the figures, for the traces as they were read:**
 
@@ -144,9 +139,10 @@ between two lines isn't noticed.
 - A timeline's row has the counts, and the figures "with unsent", of a report on just its window.
 - The rows are the windows in order, through the last that holds a request. A timeline is too long
   exactly when that would take more than 10,000.
-- Each limit has a verdict, in order, whose figure is the pool's "with unsent". It passes exactly
-  when the range has requests, and at least its share of them, sent or not, finished within its time.
-  So neither the unit nor another limit can change it.
+- Each limit has a verdict, in order, whose figure is the pool's "with unsent".
+- A limit passes exactly when the range has requests, and at least PERCENT of them have a corrected
+  latency of at most TIME. A never-sent request counts as too slow. So neither the report's unit nor
+  another limit can change a verdict.
 - A limit that passes would also pass on the raw latencies.
 
 **Proved of the command:**
@@ -156,20 +152,34 @@ between two lines isn't noticed.
 - If it exits with 0 with no `--limit`, other than for help, it printed the report on just those
   traces: the pool's section if there are several, then each trace's, and then any timeline.
 - With `--limit`, it exits with 0, other than for help, only if those traces meet every limit. A run
-  with no error exits with 0 if they do, and with 4 if they don't. It has then printed just a line
-  for each limit, which begins with its `PASS` or `FAIL` and ends with how much was corrected. It
-  has also written the counts of any never-sent requests, in the range and outside it.
+  with no error exits with 0 if they do, and with 4 if they don't.
+- With `--limit` and no error, it prints just a line for each limit, which begins with its `PASS` or
+  `FAIL` and ends with how much was corrected. It also writes the counts of any never-sent requests,
+  in the range and outside it, to standard error.
 - A section's notes say "Corrected" if all its traces declared a schedule, "Not corrected" if none
   did, and otherwise "Partly corrected". They give the count of never-sent requests in the range if
   there are any.
 - The report's legend on never-sent requests is printed exactly when the range has some.
 
-The proofs stop at the tables. The choice of a trace's or the pool's columns is proved, and so is the
-rounding for display, which only goes up, and by less than the last digit. Writing the figures out
-and placing them is only tested, as is all of the timeline's text, and the middle of a limit's line.
-So are the titles, the range's line and when it and its notes appear, the rest of the notes' words
-and numbers, parsing the command line and its limits, passing on its times, the usual percentiles,
-refusing a repeated file, which exit code an error gets, and that a valid run succeeds.
+**Only tested.** The proofs cover how the figures and verdicts are worked out, but not all of the
+way from what you type to what you see:
+
+- **The command line:** reading it, and passing on the times and percentiles that it gives, or the
+  default percentiles. That includes each limit's PERCENT and TIME.
+- **Files:** splitting one into lines and passing on every line, and refusing one that's given twice,
+  ends inside a line or changes during the read.
+- **A trace's text:** other spellings of a time (such as `1.5` or `1e-3`), which times are refused,
+  and accepting a valid header.
+- **Printing the figures:** that each is written correctly, with the right label, in the tables and
+  on a limit's line. Two of the steps are proved: choosing a trace's or the pool's columns, and
+  rounding for display, which only goes up, and by less than the last digit.
+- **The rest of the output:** the titles, all of the timeline's text, the time on a limit's line,
+  what's said about the range and when, and the notes' other words and numbers.
+- **Errors:** their messages, which exit code each gets, and that a valid run has none.
+
+**Not guaranteed:** that a trace holds the whole run. One that was cut off exactly between two
+lines, or whose worker is still running, can be taken as complete. If it has no schedule, a limit can
+then pass with no warning.
 
 The tests compare every line of the report with a simple model, on generated runs with intervals and
 rates, mixed units, ranges, timelines and any percentiles, and do the same for limits and their exit
