@@ -24,10 +24,12 @@
     range.
 11. A run that's checked against limits exits with 0 only if it meets every one of them.
 12. A verdict never depends on the unit that its figure is shown in, or on the other limits.
+13. No file is counted twice, whatever happens to its names during the run.
 
 ## Other rules
-- A file that's given twice, under any name, is refused. Two files with equal contents are two
-  workers.
+- A file that's given twice, under any name, is refused with exit code 2. That's before any trace is
+  read if it shows from the start, and otherwise when the second name is opened. Two files with equal
+  contents are two workers.
 - A file whose size or modification time changes while it's being read is refused, with exit code 2.
   That includes one that a worker is still adding to. A pipe is read until its writer closes it.
 - With one trace there's no pooled section, since it would be the same.

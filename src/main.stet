@@ -51,8 +51,8 @@ type Failure =
   | too_many_rows(Text)
   | write_failed(Text)
 
-fn read_trace(file: cli.File) -> Trace {
-  claim before for_each_line(path, _) { path.display() == file.path().display() }
+fn read_trace(file: cli.File, edit seen: SeenFiles) -> Trace {
+  claim before for_each_line(opened, _) { opened.name == file.path().display() }
 
   // It only gives a trace if the file was read to its end, and no line was refused.
   claim if succeeds {
@@ -62,8 +62,13 @@ fn read_trace(file: cli.File) -> Trace {
       and identical(trace, result)
   }
 
+  // The open file is asked which it is, since its name may lead to another at any moment.
+  opened = io.open(file.path()) catch error { fail Failure.read_failed(error.unquoted()) }
+  stat = opened.stat() catch error { fail Failure.read_failed(error.unquoted()) }
+  seen.add(file.text(), stat)
+
   var parser = Parser(), line_number = 0
-  for_each_line(file.path(), line => {
+  for_each_line(opened, line => {
     // Each line goes to the parser once, as it is.
     claim Parser.add_line.calls.size == 1 and Parser.add_line(bytes: line) called
 
@@ -82,18 +87,26 @@ fn read_trace(file: cli.File) -> Trace {
   }
 }
 
-// A file that's named twice, as by overlapping wildcards, would count double in the pool.
+// The name that each file was first given by.
+type SeenFiles { names: Map<(Int, Int), Text> = Map() }
+
+// A file that's given twice, as by overlapping wildcards, would count double in the pool.
+fn SeenFiles.add(edit self, name: Str, stat: io.Stat) {
+  identity = identity_of(stat)
+  if @names.get(identity) is some(earlier) {
+    fail Failure.repeated_trace("{name}: this file was already given, as {earlier}")
+  }
+
+  @names[identity] = name
+}
+
+// Refuses the repeats that show from the start, before any time goes into reading.
 fn refuse_repeats(files: [cli.File]) {
-  var names = Map<(Int, Int), Text>()
+  var seen = SeenFiles {}
   for file in files {
     found = io.stat(file.path()) catch error { fail Failure.read_failed(error.unquoted()) }
     stat = found else continue  // Reading it will report that it's missing.
-    identity = identity_of(stat)
-    if names.get(identity) is some(earlier) {
-      fail Failure.repeated_trace("{file.text()}: this file was already given, as {earlier}")
-    }
-
-    names[identity] = file.text()
+    seen.add(file.text(), stat)
   }
 }
 
@@ -102,7 +115,7 @@ fn identity_of(stat: io.Stat) -> (Int, Int) { (stat.device, stat.inode) }
 
 fn read_report(files: [cli.File], percents: [Percent], selection: Selection) -> Report {
   // Each file is read once, in order, and the report has just the traces that were read.
-  claim before read_trace(file) {
+  claim before read_trace(file, _) {
     read_trace.calls.size < files.size and identical(file, files[read_trace.calls.size])
   }
 
@@ -114,11 +127,11 @@ fn read_report(files: [cli.File], percents: [Percent], selection: Selection) -> 
     result.percents == percents and result.selection == selection
   }
 
-  var report = Report(percents, selection)
+  var report = Report(percents, selection), seen = SeenFiles {}
   for index, file in files {
     invariant read_trace.calls.size == index and has_traces_read(report)
 
-    report.add(file.text(), read_trace(file))
+    report.add(file.text(), read_trace(file, edit seen))
   }
 
   report

@@ -10,12 +10,11 @@ const byte_order_mark = "\u{feff}"
 pub data CutOff { line_number: Size }
 
 // Passes on each line, without its LF or CR LF or the file's byte-order mark.
-pub fn for_each_line<E>(path: Path, handle: fn([u8]) fails E) {
+pub fn for_each_line<E>(file: io.File, handle: fn([u8]) fails E) {
   // The lines come from the file that it's given.
-  claim before read_to_end(file, _) { file.name == path.display() }
+  claim before read_to_end(source, _) { identical(source, file) }
   claim if succeeds { read_to_end returned _ and read_to_end never failed }
 
-  file = io.open(path)
   if file.stat().kind is :file {
     // A change could mix two versions' lines, or add some that the reader never reaches.
     file.fail_if_changed(() => read_to_end(file, handle))
