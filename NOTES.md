@@ -30,6 +30,8 @@
 - A file that's given twice, under any name, is refused with exit code 2. That's before any trace is
   read if it shows from the start, and otherwise when the second name is opened. Two files with equal
   contents are two workers.
+- A new file isn't taken for one that was read and then removed. Only with more traces than half the
+  system's limit on open files can it be refused as a repeat, if it gets the removed one's inode.
 - A file whose size or modification time changes while it's being read is refused, with exit code 2.
   That includes one that a worker is still adding to. A pipe is read until its writer closes it.
 - With one trace there's no pooled section, since it would be the same.

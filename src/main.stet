@@ -3,6 +3,7 @@ import cli
 import io
 import system
 import unix { Stderr }
+import ./kept_open { KeptOpen }
 import ./limit { Limit }
 import ./parser { Parser, Problem }
 import ./percentiles { Percent }
@@ -51,7 +52,7 @@ type Failure =
   | too_many_rows(Text)
   | write_failed(Text)
 
-fn read_trace(file: cli.File, edit seen: SeenFiles) -> Trace {
+fn read_trace(file: cli.File, edit seen: SeenFiles, edit kept: KeptOpen) -> Trace {
   claim before for_each_line(opened, _) { opened.name == file.path().display() }
 
   // It only gives a trace if the file was read to its end, and no line was refused.
@@ -63,7 +64,7 @@ fn read_trace(file: cli.File, edit seen: SeenFiles) -> Trace {
   }
 
   // The open file is asked which it is, since its name may lead to another at any moment.
-  opened = io.open(file.path()) catch error { fail Failure.read_failed(error.unquoted()) }
+  opened = kept.open(file.path()) catch error { fail Failure.read_failed(error.unquoted()) }
   stat = opened.stat() catch error { fail Failure.read_failed(error.unquoted()) }
   seen.add(file.text(), stat)
 
@@ -82,6 +83,7 @@ fn read_trace(file: cli.File, edit seen: SeenFiles) -> Trace {
     }
   }
 
+  kept.add(opened)
   parser.finish() catch problem {
     fail Failure.invalid_trace("{file.text()}: {problem.message}")
   }
@@ -115,7 +117,7 @@ fn identity_of(stat: io.Stat) -> (Int, Int) { (stat.device, stat.inode) }
 
 fn read_report(files: [cli.File], percents: [Percent], selection: Selection) -> Report {
   // Each file is read once, in order, and the report has just the traces that were read.
-  claim before read_trace(file, _) {
+  claim before read_trace(file, _, _) {
     read_trace.calls.size < files.size and identical(file, files[read_trace.calls.size])
   }
 
@@ -127,11 +129,11 @@ fn read_report(files: [cli.File], percents: [Percent], selection: Selection) -> 
     result.percents == percents and result.selection == selection
   }
 
-  var report = Report(percents, selection), seen = SeenFiles {}
+  var report = Report(percents, selection), seen = SeenFiles {}, kept = KeptOpen()
   for index, file in files {
     invariant read_trace.calls.size == index and has_traces_read(report)
 
-    report.add(file.text(), read_trace(file, edit seen))
+    report.add(file.text(), read_trace(file, edit seen, edit kept))
   }
 
   report

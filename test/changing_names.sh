@@ -32,3 +32,11 @@ latency-corrector: latest: this file was already given, as fast
 exit 2
 END
 done
+
+# A disk may give a new file the inode of one that was removed. It's another worker all the same.
+cp fast old
+run_with_change 'rm old; cp slow next' old pipe next
+diff - result <<'END'
+FAIL p50 500.000 ms, limit 10ms (not corrected)
+exit 4
+END
