@@ -149,6 +149,8 @@ appears if some requests were never sent, since a limit can pass in spite of the
 
 - It reads one trace from each file that's named, and prints no figures unless every read reached
   the end of its file with no error, and the parser refused no line.
+- No file is counted twice: of the open files that the traces are read from, no two have the same
+  disk and inode, whatever has happened to their names.
 - If it exits with 0 with no `--limit`, other than for help, it printed the report on just those
   traces: the pool's section if there are several, then each trace's, and then any timeline.
 - With `--limit`, it exits with 0, other than for help, only if those traces meet every limit. A run
@@ -166,8 +168,8 @@ way from what you type to what you see:
 
 - **The command line:** reading it, and passing on the times and percentiles that it gives, or the
   default percentiles. That includes each limit's PERCENT and TIME.
-- **Files:** splitting one into lines and passing on every line, and refusing one that's given twice,
-  ends inside a line or changes during the read.
+- **Files:** splitting one into lines and passing on every line, refusing one that ends inside a
+  line or changes during the read, and not taking two different files for the same one.
 - **A trace's text:** other spellings of a time (such as `1.5` or `1e-3`), which times are refused,
   and accepting a valid header.
 - **Printing the figures:** that each is written correctly, with the right label, in the tables and

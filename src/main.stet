@@ -53,7 +53,18 @@ type Failure =
   | write_failed(Text)
 
 fn read_trace(file: cli.File, edit seen: SeenFiles, edit kept: KeptOpen) -> Trace {
-  claim before for_each_line(opened, _) { opened.name == file.path().display() }
+  claim before for_each_line(opened, _) {
+    opened.name == file.path().display() and last identify(opened) returned _
+  }
+
+  // It reads just one file, which is a new one, and remembers it.
+  claim for_each_line.calls.size <= 1
+  claim if succeeds {
+    identify.calls.size == 1
+      and identify.calls[0].result is some(identity)
+      and not (old seen).names.has(identity)
+      and seen.names.keys() == (old seen).names.keys() + [identity]
+  }
 
   // It only gives a trace if the file was read to its end, and no line was refused.
   claim if succeeds {
@@ -63,10 +74,8 @@ fn read_trace(file: cli.File, edit seen: SeenFiles, edit kept: KeptOpen) -> Trac
       and identical(trace, result)
   }
 
-  // The open file is asked which it is, since its name may lead to another at any moment.
   opened = kept.open(file.path()) catch error { fail Failure.read_failed(error.unquoted()) }
-  stat = opened.stat() catch error { fail Failure.read_failed(error.unquoted()) }
-  seen.add(file.text(), stat)
+  seen.add(file.text(), identify(opened))
 
   var parser = Parser(), line_number = 0
   for_each_line(opened, line => {
@@ -90,11 +99,10 @@ fn read_trace(file: cli.File, edit seen: SeenFiles, edit kept: KeptOpen) -> Trac
 }
 
 // The name that each file was first given by.
-type SeenFiles { names: Map<(Int, Int), Text> = Map() }
+type SeenFiles { names: Map<Identity, Text> = Map() }
 
 // A file that's given twice, as by overlapping wildcards, would count double in the pool.
-fn SeenFiles.add(edit self, name: Str, stat: io.Stat) {
-  identity = identity_of(stat)
+fn SeenFiles.add(edit self, name: Str, identity: Identity) {
   if @names.get(identity) is some(earlier) {
     fail Failure.repeated_trace("{name}: this file was already given, as {earlier}")
   }
@@ -108,12 +116,25 @@ fn refuse_repeats(files: [cli.File]) {
   for file in files {
     found = io.stat(file.path()) catch error { fail Failure.read_failed(error.unquoted()) }
     stat = found else continue  // Reading it will report that it's missing.
-    seen.add(file.text(), stat)
+    seen.add(file.text(), identity_of(stat))
   }
 }
 
 // An inode number alone won't do, since workers' disks can use the same ones.
-fn identity_of(stat: io.Stat) -> (Int, Int) { (stat.device, stat.inode) }
+data Identity { device: Int, inode: Int }
+
+fn identity_of(stat: io.Stat) -> Identity { Identity { device: stat.device, inode: stat.inode } }
+
+// It asks the open file, since a name may lead to another at any moment.
+fn identify(file: io.File) -> Identity {
+  claim if succeeds {
+    last io.File.stat(file) returned stat
+      and result.device == stat.device
+      and result.inode == stat.inode
+  }
+
+  identity_of(file.stat() catch error { fail Failure.read_failed(error.unquoted()) })
+}
 
 fn read_report(files: [cli.File], percents: [Percent], selection: Selection) -> Report {
   // Each file is read once, in order, and the report has just the traces that were read.
@@ -125,6 +146,13 @@ fn read_report(files: [cli.File], percents: [Percent], selection: Selection) -> 
     read_trace.calls.size == files.size and has_traces_read(result)
   }
 
+  // No file is counted twice.
+  claim if succeeds {
+    identify.calls.size == files.size and every index, call in identify.calls {
+      every earlier in 0..index { identify.calls[earlier].result != call.result }
+    }
+  }
+
   claim if succeeds {
     result.percents == percents and result.selection == selection
   }
@@ -132,6 +160,8 @@ fn read_report(files: [cli.File], percents: [Percent], selection: Selection) -> 
   var report = Report(percents, selection), seen = SeenFiles {}, kept = KeptOpen()
   for index, file in files {
     invariant read_trace.calls.size == index and has_traces_read(report)
+    invariant identify.calls.size == index and seen.names.size == index
+    invariant every at, call in identify.calls { call.result == seen.names.keys()[at] }
 
     report.add(file.text(), read_trace(file, edit seen, edit kept))
   }
