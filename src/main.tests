@@ -297,6 +297,43 @@ test "a trace saved on Windows is read" with scenarios {
   })
 }
 
+fn cr_in_comment(name: Str, line_number: Int) -> CommandResult {
+  refusal(1, "{name}:{line_number}: the comment has text after a CR, but only an LF ends a line")
+}
+
+test "a CR in a comment doesn't hide a request or a schedule" with scenarios {
+  with_tool(() => {
+    write_file("cr.trace", "unit ms\nsent,finished\n0,1\n# stall\r1,901\n901,902\n")
+    expect run_command("cr.trace") == cr_in_comment("cr.trace", line_number: 4)
+
+    write_file(
+      "cr.trace",
+      "unit ms\r\n  # paced\r\rschedule start=0 interval=10 count=3\r\n"
+        + "slot,sent,finished\n0,0,10\n1,500,510\n2,900,910\n",
+    )
+    expect run_command("--limit 100=20ms cr.trace") == cr_in_comment("cr.trace", line_number: 2)
+  })
+}
+
+test "CRs with only white space after them are allowed, even in a comment" with scenarios {
+  with_tool(() => {
+    write_file(
+      "w.trace",
+      "unit ms\r\r\n# warm\r \r\nsent,finished\r\r\n0,1\r\r\n# stall\r\r\n1,901\r\r\n",
+    )
+    expect run_command("-p 50 -p 100 w.trace") == printed("""
+      Trace w.trace
+        2 requests sent.
+        Not corrected: no schedule was declared, so latencies stay as measured.
+
+        percentile  raw (ms)
+        p50            1.000
+        max          900.000
+
+      """)
+  })
+}
+
 test "at least one trace is needed" with scenarios {
   with_tool(() => {
     expect run_command("").exit_code == 2
