@@ -4,6 +4,15 @@ part of parser
 // Whether a line is blank or a comment.
 spec fn is_skipped(bytes: [u8]) -> Bool { bytes.trim().size == 0 or bytes.trim().starts_with("#") }
 
+// Whether a line has a `#`, a CR after that, and then anything but white space.
+spec fn hides_text(bytes: [u8]) -> Bool {
+  any cr in 0..bytes.size {
+    bytes[cr] == '\r'
+      and (any before in 0..cr { bytes[before] == '#' })
+      and any after in cr..bytes.size { not bytes[after].is_space() }
+  }
+}
+
 spec fn declares_unit(line: [u8], unit: Unit) -> Bool {
   line.word_list() is ["unit", name] and name == unit.name
 }

@@ -91,8 +91,12 @@ pub fn Parser.add_line(edit self, bytes: [u8]) {
       and adds_request(before, after, layout, bytes.trim())
   }
 
-  // A blank line or a comment is accepted anywhere, and a request exactly when it's valid.
-  claim if is_skipped(bytes) { succeeds == (bytes.utf8() is not none) }
+  // A blank line or a comment that hides nothing is accepted anywhere, and a request exactly when
+  // it's valid.
+  claim if is_skipped(bytes) {
+    succeeds == (bytes.utf8() is not none and not hides_text(bytes))
+  }
+
   claim if not is_skipped(bytes) and old @stage is :in_requests(layout, before) {
     succeeds == (bytes.utf8() is not none and is_valid_request(bytes.trim(), layout, before))
   }

@@ -113,6 +113,34 @@ test "a bad request is refused" {
   expect parse(concat([scheduled_header, [0xff]])) fails :not_utf8
 }
 
+table Ending | text: Str {
+  lf         | "\n"
+  cr_lf      | "\r\n"
+  cr_cr_lf   | "\r\r\n"
+  lf_cr      | "\n\r"
+  cr         | "\r"
+  cr_cr      | "\r\r"
+  cr_space   | "\r\t "
+}
+
+test "however its lines end, a trace is read whole or refused" {
+  schedule = each("", "schedule start=0 interval=10 count=3")
+  var lines: List<Text> = ["unit ns", schedule, "slot,sent,finished", "0,0,10", "1,500,510"]
+  whole = parse(lines.join("\n"))
+
+  // A comment goes anywhere, and it and the line before it each end in any way.
+  at = each(0..=lines.size)
+  (before, after) = (each(Ending.all).text, each(Ending.all).text)
+  comment = each("#", "  # stall", "# one\r# two")
+  text = lines[..at].join("\n") + before + comment + after + lines[at..].join("\n")
+  trace = parse(text) catch _ {
+    expect not before.contains("\n") or not after.contains("\n") or comment.contains("\r")
+    return
+  }
+
+  expect trace == whole
+}
+
 test "damaged input is read or refused, and never hangs or panics" (position: u16, new_byte: u8?) {
   var input = concat(["# a\n", scheduled_header, "0,0,15\n2,20,21\n"])
   index = Int(position) % input.size
