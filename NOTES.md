@@ -25,6 +25,7 @@
 11. A run that's checked against limits exits with 0 only if it meets every one of them.
 12. A verdict never depends on the unit that its figure is shown in, or on the other limits.
 13. No file is counted twice, whatever happens to its names during the run.
+14. A CR never hides a request or a schedule without an error.
 
 ## Other rules
 - A file that's given twice, under any name, is refused with exit code 2. That's before any trace is
@@ -34,6 +35,8 @@
   system's limit on open files can it be refused as a repeat, if it gets the removed one's inode.
 - A file whose size or modification time changes while it's being read is refused, with exit code 2.
   That includes one that a worker is still adding to. A pipe is read until its writer closes it.
+- White space in a trace is spaces, tabs, form feeds and CRs. So anything else after a CR in a
+  comment is refused, even another `#` or a no-break space.
 - With one trace there's no pooled section, since it would be the same.
 - In a trace with no schedule, slots have to be whole numbers from 0, but are otherwise ignored, and
   may repeat.

@@ -47,6 +47,8 @@ seconds and 1.1 GB, or 1.4 GB with a timeline of 10,000 rows.
    final line ending is refused, since it may have been cut off partway through a number. There's
    no end marker, so a trace that was cut off exactly between two lines passes for a whole one. Its
    lost lines go unnoticed, or with a schedule count as never sent.
+6. A CR alone doesn't end a line. A comment is refused if it has a CR after its `#` with anything but
+   white space after that, since it could hide a request or a schedule.
 
 ## Figures
 
@@ -120,8 +122,9 @@ appears if some requests were never sent, since a limit can pass in spite of the
   schedule only comes from a line that begins with `schedule`.
 - After the column names, a line is accepted exactly when it's valid. Each request's line adds just
   that request, and keeps the earlier ones.
-- A blank line or a UTF-8 comment is accepted anywhere, and changes nothing. A refused line changes
-  nothing either.
+- A blank line is accepted anywhere. So is a UTF-8 comment, unless it has a CR after its `#` with
+  anything but white space after that, and then it's refused. Neither changes anything, and nor does
+  a refused line.
 - A time that's written out to the nanosecond, such as `1.500000` in ms, is read exactly.
 
 **Proved of the figures, for the traces as they were read:**

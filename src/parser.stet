@@ -6,6 +6,7 @@ import ./units { Billionths, Nanos, Unit }
 
 pub table Problem   | message: Str {
   not_utf8          | "the line isn't UTF-8"
+  cr_in_comment     | "the comment has text after a CR, but only an LF ends a line"
   bad_unit          | "expected `unit ns`, `unit us`, `unit ms` or `unit s`"
   bad_schedule      | "expected `schedule` with start=, count= and either interval= or rate=, each once"
   bad_start         | "start= must be a time from 0 to 2^63 - 1 ns, in whole nanoseconds"
@@ -103,7 +104,11 @@ pub fn Parser.add_line(edit self, bytes: [u8]) {
 
   text = bytes.utf8() else fail Problem.not_utf8
   line = text.trim()
-  if line.is_empty() or line.starts_with("#") { return }
+  if line.is_empty() or line.starts_with("#") {
+    // What follows a CR can look like a line of its own, so it mustn't be skipped unnoticed.
+    if line.has('\r') { fail Problem.cr_in_comment }
+    return
+  }
 
   match edit @stage {
     :in_requests(layout, trace) => add_request(edit trace, layout, line)
