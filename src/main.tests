@@ -760,6 +760,28 @@ test "never-sent requests are reported even if every limit passes" with scenario
   })
 }
 
+test "a verdict says if requests were sent early, as a schedule on the wrong clock makes them"
+    with scenarios {
+  with_tool(() => {
+    write_file(
+      "clock.trace",
+      """
+        unit ms
+        schedule start=1800000000000 interval=10 count=3
+        slot,sent,finished
+        0,0,10
+        1,500,510
+        2,900,910
+
+        """,
+    )
+    expect run_command("--limit 100=20ms clock.trace") == CommandResult {
+      stdout: "PASS max 10.000 ms, limit 20ms (corrected)\n",
+      stderr: "latency-corrector: Sent early, and so measured from the send: 3 requests.\n",
+    }
+  })
+}
+
 test "every verdict, note and exit code matches a simple model" (
   drawn: model.Run,
   limits: model.Limits,
