@@ -794,7 +794,7 @@ test "every verdict, note and exit code matches a simple model" (
     expect run_command("{options} {run.arguments()}") == CommandResult {
       exit_code: if limits.all(limit => run.meets(limit)) { 0 } else { 4 },
       stdout: limits.map(limit => run.verdict(limit)).join(""),
-      stderr: run.never_sent_notes().map(note => "latency-corrector: {note}\n").join(""),
+      stderr: run.verdict_notes().map(note => "latency-corrector: {note}\n").join(""),
     }
   })
 }

@@ -363,8 +363,13 @@ pub fn Run.verdict(self, limit: Limit) -> Text {
 }
 
 // The lines of the report's first section that count some never-sent requests.
-pub fn Run.never_sent_notes(self) -> List<Text> {
+fn Run.never_sent_notes(self) -> List<Text> {
   ([@notes(@workers)[0]] + @outside_note(@workers)).filter(
     note => note.ends_with("never sent.") and not note.contains(", 0 scheduled")
   )
+}
+
+// What goes to standard error with the verdicts.
+pub fn Run.verdict_notes(self) -> List<Text> {
+  @never_sent_notes() + @notes(@workers).filter(note => note.starts_with("Sent early"))
 }
