@@ -26,6 +26,7 @@
 12. A verdict never depends on the unit that its figure is shown in, or on the other limits.
 13. No file is counted twice, whatever happens to its names during the run.
 14. A CR never hides a request or a schedule without an error.
+15. With a verdict, I'm always told if requests in the range were sent early.
 
 ## Other rules
 - A file that's given twice, under any name, is refused with exit code 2. That's before any trace is

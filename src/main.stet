@@ -212,12 +212,10 @@ fn run(options: Options) -> Bool {
       }
   }
 
-  // Verdicts never go without their notes on never-sent requests.
+  // Verdicts never go without their notes.
   claim if succeeds and not options.limits.is_empty() {
     last read_report returned report
-      and every note in report.judge(options.limits).never_sent_notes() {
-        print_note(note) returned _
-      }
+      and every note in report.judge(options.limits).notes() { print_note(note) returned _ }
   }
 
   refuse_repeats(options.traces)
@@ -235,7 +233,7 @@ fn run(options: Options) -> Bool {
 
   judgment = report.judge(options.limits)
   print_figures(judgment.render(options.unit))
-  for note in judgment.never_sent_notes() { print_note(note) }
+  for note in judgment.notes() { print_note(note) }
   judgment.passes()
 }
 

@@ -211,17 +211,23 @@ fn Section.notes(self, has_range: Bool) -> List<Text> {
 
   inside = Counts { sent: @summary.sent, never_sent: @summary.never_sent }
   var notes: List<Text> = [@describe_counts(inside), @correction.describe()]
-  if @summary.sent_early > 0 {
-    notes.push(
-      "Sent early, and so measured from the send: {@summary.sent_early.with_noun("request")}."
-    )
-  }
-
+  notes.append(@early_notes())
   if has_range {
     notes.push("Outside the range: {@describe_counts(@summary.outside)}")
   }
 
   notes
+}
+
+fn Section.early_notes(self) -> List<Text> {
+  claim result.size == Int(@summary.sent_early > 0)
+  claim every note in result {
+    note.starts_with("Sent early")
+      and note.ends_with(": {@summary.sent_early.with_noun("request")}.")
+  }
+
+  if @summary.sent_early == 0 { return [] }
+  ["Sent early, and so measured from the send: {@summary.sent_early.with_noun("request")}."]
 }
 
 fn Section.describe_counts(self, counts: Counts) -> Text {

@@ -84,9 +84,11 @@ fn Judgment.line(self, verdict: Verdict, unit: Unit) -> Text {
   "{outcome} {label(verdict.limit.percent)} {figure}, limit {verdict.limit.time} ({correction})\n"
 }
 
-// A limit can pass in spite of never-sent requests, and its line doesn't mention them. They always
-// have to be reported, so these notes go with the lines.
-pub fn Judgment.never_sent_notes(self) -> List<Text> {
+// A limit can pass in spite of what these notes say, and its line doesn't mention any of it. So
+// they always go with the lines.
+pub fn Judgment.notes(self) -> List<Text> { @never_sent_notes() + @pooled.early_notes() }
+
+fn Judgment.never_sent_notes(self) -> List<Text> {
   spec inside = @pooled.summary.never_sent
   spec elsewhere = @pooled.summary.outside.never_sent
   claim result.size == Int(inside > 0) + Int(elsewhere > 0)

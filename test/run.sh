@@ -60,3 +60,9 @@ for limit in 50=30ms 99=30ms; do
   expect_exit 3 sh -c '"$PROGRAM" --limit "$0" trace > /dev/full' "$limit"
   expect_exit 3 sh -c '"$PROGRAM" --limit "$0" trace 2> /dev/full' "$limit"
 done
+
+# So does the note on early sends.
+printf 'unit ms\nschedule start=9 rate=100 count=1\nslot,sent,finished\n0,0,30\n' > early
+for limit in 50=30ms 50=1ms; do
+  expect_exit 3 sh -c '"$PROGRAM" --limit "$0" early 2> /dev/full' "$limit"
+done
