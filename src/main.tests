@@ -782,6 +782,44 @@ test "a verdict says if requests were sent early, as a schedule on the wrong clo
   })
 }
 
+test "a verdict names a trace that has no requests" with scenarios {
+  with_tool(() => {
+    write_file("fast.trace", "unit ms\nsent,finished\n0,1\n1,2\n")
+    write_file("idle.trace", "unit ms\nsent,finished\n")
+    expect run_command("--limit 99=10ms fast.trace idle.trace") == CommandResult {
+      stdout: "PASS p99 1.000 ms, limit 10ms (not corrected)\n",
+      stderr: "latency-corrector: idle.trace: no requests in the range.\n",
+    }
+  })
+}
+
+test "a verdict names a trace whose requests are all outside the range" with scenarios {
+  with_tool(() => {
+    write_file("a.trace", "unit s\nsent,finished\n0,0.01\n10,10.01\n20,20.01\n30,30.01\n")
+    write_file("late.trace", "unit s\nsent,finished\n20,25\n25,30\n")
+    expect run_command("--from 10s --limit 100=1s --limit 50=5ms a.trace late.trace")
+      == CommandResult {
+        exit_code: 4,
+        stdout: "PASS max 10.000 ms, limit 1s (not corrected)\n"
+          + "FAIL p50 10.000 ms, limit 5ms (not corrected)\n",
+        stderr: "latency-corrector: late.trace: no requests in the range.\n",
+      }
+  })
+}
+
+test "a trace with no requests is named as in the report, even if it's the only one"
+    with scenarios {
+  with_tool(() => {
+    write_file("idle\u{1b}", "unit ms\nsent,finished\n")
+    expect run_command("./idle\u{1b}").stdout.starts_with("Trace ./idle\u{fffd}\n")
+    expect run_command("--limit 99=10ms ./idle\u{1b}") == CommandResult {
+      exit_code: 4,
+      stdout: "FAIL p99 -, limit 10ms (not corrected)\n",
+      stderr: "latency-corrector: ./idle\u{fffd}: no requests in the range.\n",
+    }
+  })
+}
+
 test "every verdict, note and exit code matches a simple model" (
   drawn: model.Run,
   limits: model.Limits,
