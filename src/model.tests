@@ -371,5 +371,10 @@ fn Run.never_sent_notes(self) -> List<Text> {
 
 // What goes to standard error with the verdicts.
 pub fn Run.verdict_notes(self) -> List<Text> {
-  @never_sent_notes() + @notes(@workers).filter(note => note.starts_with("Sent early"))
+  var notes = @never_sent_notes() + @notes(@workers).filter(note => note.starts_with("Sent early"))
+  for index, worker in @workers {
+    if @totals([worker]) == Totals {} { notes.push("w{index}: no requests in the range.") }
+  }
+
+  notes
 }
