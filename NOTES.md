@@ -1,10 +1,5 @@
 # Notes
 
-## Open question
-- Where should `--limit` report requests that were never sent? The ticket's lines have no place for
-  them, and a limit can pass in spite of them, but rule 6 says that they're always reported. For now
-  they're counted on standard error, so that standard output has just a line for each limit.
-
 ## Rules that must always hold
 1. A scheduled request's corrected latency runs from when it should have gone out, or from when it
    did if that was sooner.
@@ -26,7 +21,8 @@
 12. A verdict never depends on the unit that its figure is shown in, or on the other limits.
 13. No file is counted twice, whatever happens to its names during the run.
 14. A CR never hides a request or a schedule without an error.
-15. With a verdict, I'm always told if requests in the range were sent early.
+15. With a verdict, I'm always told if requests in the range were sent early, and of each trace that
+    has none there.
 
 ## Other rules
 - A file that's given twice, under any name, is refused with exit code 2. That's before any trace is
@@ -54,5 +50,5 @@
 - A limit whose percentile falls among never-sent requests fails, and its figure is `never`, with no
   unit. That includes a range in which none of the requests was sent.
 - With `--limit`, never-sent requests are counted on standard error, after the verdicts: one line if
-  the range has any, and one if any are outside it. If those lines can't be written, it exits with 3.
+  the range has any, and one if any are outside it.
 - The same percentile may have several limits, and a repeated limit gets a line each time.

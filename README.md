@@ -111,8 +111,15 @@ unsent" is. A limit passes if that's at most TIME, compared to the nanosecond, b
 for display. It fails if the figure is `never`, or `-` because the range holds no requests. The
 command exits with 0 if every limit passes, and with 4 if any fails.
 
-Standard output has just a line for each limit. The last line above is on standard error, and only
-appears if some requests were never sent, since a limit can pass in spite of them.
+Standard output has just a line for each limit. Notes follow on standard error, as the last line above
+does, since a limit can pass in spite of what they say. They come whether the run passes or fails, in
+this order, and one that can't be written exits with 3:
+
+1. The counts of any never-sent requests, in the range and outside it.
+2. `Sent early, and so measured from the send: 3 requests.`, if the range has any, in all the traces.
+   Those requests weren't corrected, so check the schedule's clock if there are many.
+3. `idle.trace: no requests in the range.`, for each trace that has none there, sent or never sent,
+   in the order of the command line.
 
 ## What's proved, and what's tested
 

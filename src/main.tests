@@ -708,8 +708,10 @@ test "a limit covers just the range, and fails if that's empty" with scenarios {
   with_limit_traces(() => {
     expect run_command("--from 20ms --to 40ms -u ns --limit 100=20.0ms a.trace")
       == printed("PASS max 16,000,000 ns, limit 20.0ms (corrected)\n")
-    expect run_command("--from 1s --limit 99=250ms a.trace")
-      == failed("FAIL p99 -, limit 250ms (corrected)\n")
+    expect run_command("--from 1s --limit 99=250ms a.trace") == CommandResult {
+      ..failed("FAIL p99 -, limit 250ms (corrected)\n"),
+      stderr: "latency-corrector: a.trace: no requests in the range.\n",
+    }
   })
 }
 

@@ -59,11 +59,14 @@ pub type Report {
   pub readonly percents: List<Percent>,
   pub readonly selection: Selection,
   pub readonly traces: ProofOnly<List<Trace>>,
+  pub readonly names: List<Text>,  // Each trace's name, made safe to show.
   sections: List<Section>,
   workers: List<Latencies>,
   timeline: Timeline?,
 }
-  claim @sections.size == @traces.size and @workers.size == @traces.size
+  claim @names.size == @traces.size
+    and @sections.size == @traces.size
+    and @workers.size == @traces.size
   claim every index, trace in @traces { measures(@workers[index], trace, @selection.range()) }
   claim every index, trace in @traces {
     describes(@sections[index], [trace], @selection.range(), @percents)
@@ -80,7 +83,15 @@ pub fn Report.new(
     and result.selection == old selection
 
   timeline = selection.grid().map(grid => Timeline(grid))
-  Report { percents, selection, traces: proof_only([]), sections: [], workers: [], timeline }
+  Report {
+    percents,
+    selection,
+    traces: proof_only([]),
+    names: [],
+    sections: [],
+    workers: [],
+    timeline,
+  }
 }
 
 pub fn Report.add(edit self, name: Str, trace: Trace) {
@@ -88,12 +99,14 @@ pub fn Report.add(edit self, name: Str, trace: Trace) {
   claim @percents == old @percents and @selection == old @selection
 
   latencies = measure(trace, @selection.range())
+  shown_name = printf.replace_control_chars(name)
   @sections.push(Section {
-    title: "Trace {printf.replace_control_chars(name)}",
+    title: "Trace {shown_name}",
     correction: if trace is :scheduled(_) { :full } else { :not_corrected },
     summary: summarize(latencies, @percents),
   })
 
+  @names.push(shown_name)
   @workers.push(latencies)
   if edit @timeline is some(timeline) { timeline.add(trace) }
   @traces = proof_only(@traces + [trace])

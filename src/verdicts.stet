@@ -6,7 +6,11 @@ pub data Verdict { limit: Limit, figure: Nanos? }
 
 pub fn Verdict.passes(self) -> Bool { @limit.allows(@figure) }
 
-pub type Judgment { pub readonly verdicts: List<Verdict>, pooled: Section }
+pub type Judgment {
+  pub readonly verdicts: List<Verdict>,
+  pooled: Section,
+  idle_names: List<Text>,  // The traces with no request in the range, sent or never sent.
+}
 
 // Whether the requests of `traces` in `range` meet `limit`. No unit or other limit comes into it.
 pub spec fn meets(traces: [Trace], range: Range, limit: Limit) -> Bool {
@@ -53,7 +57,16 @@ pub fn Report.judge(self, limits: [Limit]) -> Judgment {
     figure: rows[index].with_unsent,
   })
 
-  Judgment { verdicts, pooled }
+  Judgment { verdicts, pooled, idle_names: @idle_names() }
+}
+
+fn Report.idle_names(self) -> List<Text> {
+  var names = List<Text>()
+  for index, section in @sections {
+    if section.summary.sent == 0 and section.summary.never_sent == 0 { names.push(@names[index]) }
+  }
+
+  names
 }
 
 pub fn Judgment.passes(self) -> Bool { @verdicts.all(verdict => verdict.passes()) }
@@ -86,7 +99,11 @@ fn Judgment.line(self, verdict: Verdict, unit: Unit) -> Text {
 
 // A limit can pass in spite of what these notes say, and its line doesn't mention any of it. So
 // they always go with the lines.
-pub fn Judgment.notes(self) -> List<Text> { @never_sent_notes() + @pooled.early_notes() }
+pub fn Judgment.notes(self) -> List<Text> {
+  @never_sent_notes() + @pooled.early_notes() + @idle_names.map(name => idle_note(name))
+}
+
+fn idle_note(name: Str) -> Text { "{name}: no requests in the range." }
 
 fn Judgment.never_sent_notes(self) -> List<Text> {
   spec inside = @pooled.summary.never_sent

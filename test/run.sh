@@ -61,8 +61,11 @@ for limit in 50=30ms 99=30ms; do
   expect_exit 3 sh -c '"$PROGRAM" --limit "$0" trace 2> /dev/full' "$limit"
 done
 
-# So does the note on early sends.
+# So do the notes on early sends, and on a trace with no requests.
 printf 'unit ms\nschedule start=9 rate=100 count=1\nslot,sent,finished\n0,0,30\n' > early
+printf 'unit ms\nsent,finished\n' > idle
+printf 'unit ms\nsent,finished\n0,30\n' > busy
 for limit in 50=30ms 50=1ms; do
   expect_exit 3 sh -c '"$PROGRAM" --limit "$0" early 2> /dev/full' "$limit"
+  expect_exit 3 sh -c '"$PROGRAM" --limit "$0" busy idle 2> /dev/full' "$limit"
 done
