@@ -728,6 +728,25 @@ test "a bad limit, or one with -p or --every, is refused by name" with scenarios
   with_limit_traces(() => expect_option_refused("{options} a.trace", "--limit"))
 }
 
+test "a second range doesn't replace the first" with scenarios {
+  with_limit_traces(() => {
+    expect_option_refused("--to 40ms --limit 100=20ms --to 10ms --limit 50=40ms a.trace", "--to")
+    expect_option_refused("--from 10ms --from 10ms a.trace", "--from")
+  })
+}
+
+test "an option that takes one value is refused if it's repeated, in any spelling" with scenarios {
+  (name, spellings) = each(
+    ("--from", ["--from 10ms", "--from=10ms", "--from=0.02s"]),
+    ("--to", ["--to 10ms", "--to=10ms", "--to=0.02s"]),
+    ("--every", ["--every 10ms", "--every=10ms", "--every=0.02s"]),
+    ("-u", ["-u ms", "-uus", "--unit ms"]),
+  )
+  (first, second) = (each(spellings), each(spellings))
+  between = each("", "--limit 50=1s")
+  with_limit_traces(() => expect_option_refused("{first} a.trace {between} {second}", name))
+}
+
 test "a limit's percentile is read as -p reads it" with scenarios {
   percent = each("1e1", "+5", ".5", "5.", "1.00000000", "100.0", "1.0000001", "1e3", "0", "-5", "")
   with_tool(() => {
