@@ -17,7 +17,8 @@ Build it with `stet build`, which writes tmp/main. Then:
       p99           52.000          52.000             never
 
 A section for each trace follows. Without `-p`, it prints p50, p90, p99, p99.9 and the maximum.
-`-u` sets the report's unit to `ns`, `us`, `ms` or `s`.
+`-u` sets the report's unit to `ns`, `us`, `ms` or `s`. Only `-p` and `--limit` may be repeated: a
+second `--from`, `--to`, `--every` or `-u` is refused, even with the same value.
 
 It exits with 1 for an invalid trace, 2 for a wrong command line or an unreadable file, and 3 if the
 report couldn't be written, or 141 if its pipe was closed. With none of those errors, it exits with 4

@@ -277,7 +277,10 @@ fn main() -> u8 {
     or run returned true
     or any cli.read<Options> failed stop { stop.reason is :help }
 
-  options = cli.read<Options>("latency-corrector") catch error { return cli.report(error) }
+  options = cli.read<Options>("latency-corrector", reject_repeats: true) catch error {
+    return cli.report(error)
+  }
+
   passes = run(options) catch failure {
     return match failure {
       :invalid_trace(message) => report_error(1, message)
