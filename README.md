@@ -167,8 +167,9 @@ this order, and one that can't be written exits with 3:
 - With `--limit`, it exits with 0, other than for help, only if those traces meet every limit. A run
   with no error exits with 0 if they do, and with 4 if they don't.
 - With `--limit` and no error, it prints just a line for each limit, which begins with its `PASS` or
-  `FAIL` and ends with how much was corrected. It also writes the counts of any never-sent requests,
-  in the range and outside it, to standard error.
+  `FAIL` and ends with how much was corrected. It also writes to standard error the counts of any
+  never-sent requests, in the range and outside it, the count of any that were sent early in the
+  range, and a note for each trace that has no request there.
 - A section's notes say "Corrected" if all its traces declared a schedule, "Not corrected" if none
   did, and otherwise "Partly corrected". They give the count of never-sent requests in the range if
   there are any.
@@ -178,7 +179,7 @@ this order, and one that can't be written exits with 3:
 way from what you type to what you see:
 
 - **The command line:** reading it, and passing on the times and percentiles that it gives, or the
-  default percentiles. That includes each limit's PERCENT and TIME.
+  default percentiles. That includes each limit's PERCENT and TIME, and refusing a repeated option.
 - **Files:** splitting one into lines and passing on every line, refusing one that ends inside a
   line or changes during the read, and not taking two different files for the same one.
 - **A trace's text:** other spellings of a time (such as `1.5` or `1e-3`), which times are refused,
@@ -187,7 +188,8 @@ way from what you type to what you see:
   on a limit's line. Two of the steps are proved: choosing a trace's or the pool's columns, and
   rounding for display, which only goes up, and by less than the last digit.
 - **The rest of the output:** the titles, all of the timeline's text, the time on a limit's line,
-  what's said about the range and when, and the notes' other words and numbers.
+  what's said about the range and when, and the notes' other words and numbers. So are the order of
+  a verdict's notes, the traces' names in them, and that a trace with requests gets no such note.
 - **Errors:** their messages, which exit code each gets, and that a valid run has none.
 
 **Not guaranteed:** that a trace holds the whole run. One that was cut off exactly between two
@@ -197,8 +199,9 @@ then pass with no warning.
 The tests compare every line of the report with a simple model, on generated runs with intervals and
 rates, mixed units, ranges, timelines and any percentiles, and do the same for limits and their exit
 codes. They fail the disk at each call, cut a trace off at each byte of a line, and shrink, grow and
-overwrite one at each step of its read. They run two million requests through the built program,
-check them against limits, and split them and a huge schedule into 10,000 windows.
+overwrite one at each step of its read. They move the traces' links at each step of a run, and end
+comments with several mixes of CR and LF. They run two million requests through the built program, check
+them against limits, and split them and a huge schedule into 10,000 windows.
 
 The claims are about runs that don't panic or run out of memory. Overflows and indexes that aren't
 proved safe are checked at run time.

@@ -96,6 +96,7 @@ pub fn Report.new(
 
 pub fn Report.add(edit self, name: Str, trace: Trace) {
   claim identical(@traces, old @traces + [trace])
+  claim @names == old @names + [printf.replace_control_chars(name)]
   claim @percents == old @percents and @selection == old @selection
 
   latencies = measure(trace, @selection.range())
@@ -232,12 +233,15 @@ fn Section.notes(self, has_range: Bool) -> List<Text> {
   notes
 }
 
+spec fn tells_of_early(note: Str, count: Int) -> Bool {
+  Size.of(count) is some(requests)
+    and note.starts_with("Sent early")
+    and note.ends_with(": {requests.with_noun("request")}.")
+}
+
 fn Section.early_notes(self) -> List<Text> {
   claim result.size == Int(@summary.sent_early > 0)
-  claim every note in result {
-    note.starts_with("Sent early")
-      and note.ends_with(": {@summary.sent_early.with_noun("request")}.")
-  }
+  claim every note in result { tells_of_early(note, @summary.sent_early) }
 
   if @summary.sent_early == 0 { return [] }
   ["Sent early, and so measured from the send: {@summary.sent_early.with_noun("request")}."]

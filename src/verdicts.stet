@@ -20,6 +20,11 @@ pub spec fn meets(traces: [Trace], range: Range, limit: Limit) -> Bool {
   )
 }
 
+// Whether `trace` has no request in `range`, sent or never sent.
+spec fn is_idle(trace: Trace, range: Range) -> Bool {
+  samples_in(trace, range).size == 0 and count_never_sent(trace, range) == 0
+}
+
 pub fn Report.judge(self, limits: [Limit]) -> Judgment {
   require @percents == limits.map(limit => limit.percent)
   spec range = @selection.range()
@@ -42,6 +47,13 @@ pub fn Report.judge(self, limits: [Limit]) -> Judgment {
     if verdict.passes() { verdict.limit.is_met(raw, 0) }
   }
 
+  // The notes tell of any early sends in the range, and of each trace that has no request there.
+  spec sent_early = @traces.sum(trace => count_sent_early(trace, range))
+  claim if sent_early > 0 { result.notes().any(note => tells_of_early(note, sent_early)) }
+  claim every index, trace in @traces {
+    if is_idle(trace, range) { result.notes().has(idle_note(@names[index])) }
+  }
+
   pooled = if @sections.size == 1 { @sections[0] } else { @overall() }
   rows = pooled.summary.rows
   prove every index, limit in limits {
@@ -61,8 +73,16 @@ pub fn Report.judge(self, limits: [Limit]) -> Judgment {
 }
 
 fn Report.idle_names(self) -> List<Text> {
+  claim every index, trace in @traces {
+    if is_idle(trace, @selection.range()) { result.has(@names[index]) }
+  }
+
   var names = List<Text>()
   for index, section in @sections {
+    invariant every done in 0..index {
+      if is_idle(@traces[done], @selection.range()) { names.has(@names[done]) }
+    }
+
     if section.summary.sent == 0 and section.summary.never_sent == 0 { names.push(@names[index]) }
   }
 
@@ -100,10 +120,21 @@ fn Judgment.line(self, verdict: Verdict, unit: Unit) -> Text {
 // A limit can pass in spite of what these notes say, and its line doesn't mention any of it. So
 // they always go with the lines.
 pub fn Judgment.notes(self) -> List<Text> {
+  claim every note in @never_sent_notes() { result.has(note) }
+  claim if @pooled.summary.sent_early > 0 {
+    result.any(note => tells_of_early(note, @pooled.summary.sent_early))
+  }
+
+  claim every name in @idle_names { result.has(idle_note(name)) }
+
   @never_sent_notes() + @pooled.early_notes() + @idle_names.map(name => idle_note(name))
 }
 
-fn idle_note(name: Str) -> Text { "{name}: no requests in the range." }
+fn idle_note(name: Str) -> Text {
+  claim result.starts_with(name) and result.ends_with(": no requests in the range.")
+
+  "{name}: no requests in the range."
+}
 
 fn Judgment.never_sent_notes(self) -> List<Text> {
   spec inside = @pooled.summary.never_sent
