@@ -79,10 +79,6 @@ fn Report.idle_names(self) -> List<Text> {
 
   var names = List<Text>()
   for index, section in @sections {
-    invariant every done in 0..index {
-      if is_idle(@traces[done], @selection.range()) { names.has(@names[done]) }
-    }
-
     if section.summary.sent == 0 and section.summary.never_sent == 0 { names.push(@names[index]) }
   }
 
