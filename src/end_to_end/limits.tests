@@ -102,6 +102,28 @@ test "never-sent requests are reported even if every limit passes" with scenario
   })
 }
 
+test "a limit fails from the first percentile that needs a never-sent request" with scenarios {
+  with_tool(() => {
+    write_file("a.trace", stalled)
+    expect run_command("--limit 75=32.5ms --limit 75.000001=1s a.trace") == CommandResult {
+      exit_code: 4,
+      stdout: "PASS p75 32.500 ms, limit 32.5ms (corrected)\n"
+        + "FAIL p75.000001 never, limit 1s (corrected)\n",
+      stderr: "latency-corrector: 3 requests sent, 1 scheduled but never sent.\n",
+    }
+  })
+}
+
+test "a never-sent request outside the range fails no limit, but is reported" with scenarios {
+  with_tool(() => {
+    write_file("a.trace", stalled)
+    expect run_command("--to 20ms --limit 100=40ms a.trace") == CommandResult {
+      stdout: "PASS max 32.500 ms, limit 40ms (corrected)\n",
+      stderr: "latency-corrector: Outside the range: 1 request sent, 1 scheduled but never sent.\n",
+    }
+  })
+}
+
 test "a verdict says if requests were sent early, as a schedule on the wrong clock makes them"
     with scenarios {
   with_tool(() => {

@@ -45,6 +45,9 @@ test "a last line that was cut off isn't read as a faster request" with scenario
     // The last request finished at 1.950, so it took 950 ms and not 0.
     write_file("cut", "unit s\nsent,finished\n0.0,0.002\n1.0,1.")
     expect run_command("cut") == cut_off("cut", line_number: 4)
+
+    write_file("cut.trace", "unit ms\nsent,finished\n0,1\n1,9")
+    expect run_command("cut.trace") == cut_off("cut.trace", line_number: 4)
   })
 }
 
@@ -68,6 +71,26 @@ test "a trace saved on Windows is read" with scenarios {
   with_tool(() => {
     write_file("windows", "\u{feff}unit ms\r\nsent,finished\r\n1,3\r\n")
     expect run_command("windows").stdout.contains("max            2.000\n")
+  })
+}
+
+test "a trace with no schedule may have spaces, exponents and repeated slots" with scenarios {
+  with_tool(() => {
+    write_file(
+      "c.trace",
+      "\u{feff}unit ms\r\n\r\nslot, sent, finished\r\n0, 0, 1e-3\r\n0, 10, 12.5\r\n7, 2e1, 65\r\n",
+    )
+    expect run_command("-p 66.666666 -p 66.666667 -p 1 c.trace") == printed("""
+      Trace c.trace
+        3 requests sent.
+        Not corrected: no schedule was declared, so latencies stay as measured.
+
+        percentile  raw (ms)
+        p66.666666     2.500
+        p66.666667    45.000
+        p1             0.001
+
+      """)
   })
 }
 

@@ -1,6 +1,6 @@
 // The report as a whole, and printing it.
 import server/scenarios { run_command, start_command, write_file }
-import ../main { expect_option_refused, with_tool }
+import ../main { expect_option_refused, printed, stalled, with_tool }
 import ../model
 
 test "traces in different units are pooled into one report" with scenarios {
@@ -20,6 +20,72 @@ test "traces in different units are pooled into one report" with scenarios {
         max           52.000          52.000             never
 
       """
+  })
+}
+
+test "each trace's section follows the pool's, with just the columns that it needs" with scenarios {
+  with_tool(() => {
+    write_file("a.trace", stalled)
+    write_file("b.trace", "unit us\nsent,finished\n0,1800\n1800,3900\n3900,5800\n")
+    expect run_command("a.trace b.trace") == printed("""
+      All 2 traces, pooled
+        6 requests sent, 1 scheduled but never sent.
+        Partly corrected: no schedule was declared for 3 requests in 1 trace, pooled as measured.
+
+        percentile  raw (ms)  corrected (ms)  with unsent (ms)
+        p50            1.900           2.100             6.000
+        p90           32.500          32.500             never
+        p99           32.500          32.500             never
+        p99.9         32.500          32.500             never
+        max           32.500          32.500             never
+
+      Trace a.trace
+        3 requests sent, 1 scheduled but never sent.
+        Corrected: latencies run from when each request was due.
+
+        percentile  raw (ms)  corrected (ms)  with unsent (ms)
+        p50            2.000          24.000            24.000
+        p90           32.500          32.500             never
+        p99           32.500          32.500             never
+        p99.9         32.500          32.500             never
+        max           32.500          32.500             never
+
+      Trace b.trace
+        3 requests sent.
+        Not corrected: no schedule was declared, so latencies stay as measured.
+
+        percentile  raw (ms)
+        p50            1.900
+        p90            2.100
+        p99            2.100
+        p99.9          2.100
+        max            2.100
+
+      A request that was never sent has no latency, so "raw" and "corrected" leave it out, and may
+      look too good. "with unsent" is "corrected" with each one counted as never finishing.
+
+      """)
+  })
+}
+
+test "a worker that sent nothing has no latencies, and its requests never finish" with scenarios {
+  with_tool(() => {
+    write_file(
+      "silent.trace",
+      "unit ms\nschedule start=0 interval=10 count=4\nslot,sent,finished\n",
+    )
+    expect run_command("-p 50 silent.trace") == printed("""
+      Trace silent.trace
+        0 requests sent, 4 scheduled but never sent.
+        Corrected: latencies run from when each request was due.
+
+        percentile  raw (ms)  corrected (ms)  with unsent (ms)
+        p50                -               -             never
+
+      A request that was never sent has no latency, so "raw" and "corrected" leave it out, and may
+      look too good. "with unsent" is "corrected" with each one counted as never finishing.
+
+      """)
   })
 }
 

@@ -252,5 +252,13 @@ test "too many rows don't hide a later trace that's invalid" with scenarios {
     write_file("empty", "")
     expect run_command("--every 1ns paced empty")
       == refusal(1, "empty: the trace ends before its column names")
+
+    write_file("a.trace", stalled)
+    write_file(
+      "twice.trace",
+      "unit ms\nschedule start=0 interval=10 count=4\nslot,sent,finished\n1,10,11\n1,12,13\n",
+    )
+    expect run_command("--every 1ns a.trace twice.trace")
+      == refusal(1, "twice.trace:5: an earlier request has the same slot")
   })
 }
