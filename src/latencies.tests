@@ -1,33 +1,21 @@
-import ./trace { Pace, Request, Schedule, ScheduledTrace, Slot }
-
-// Five requests, due at 100, 110, 120, 130 and 140. Each row is (slot, sent, finished).
-fn scheduled(rows: [(Slot, Nanos, Nanos)]) -> Trace {
-  var trace =
-    ScheduledTrace(Schedule { start: 100, pace: Pace { requests: 1, period: 10 }, count: 5 })
-  for (slot, sent, finished) in rows { trace.add(slot, Request { sent, finished }) }
-  :scheduled(trace)
-}
-
-fn unscheduled(rows: [(Nanos, Nanos)]) -> Trace {
-  :unscheduled(rows.map(((sent, finished)) => Request { sent, finished }))
-}
+import ./test_traces { scheduled, unscheduled }
 
 test "a stall is charged to the requests that it held up" {
-  latencies = measure(scheduled([(0, 100, 135), (1, 135, 137), (2, 137, 139)]))
+  latencies = measure(scheduled(5, [(0, 100, 135), (1, 135, 137), (2, 137, 139)]))
   expect latencies.raw == [35, 2, 2]
   expect latencies.corrected == [35, 27, 19]
   expect latencies.never_sent == 2
 }
 
 test "a skipped slot doesn't shift the requests after it" {
-  latencies = measure(scheduled([(0, 100, 135), (4, 140, 142)]))
+  latencies = measure(scheduled(5, [(0, 100, 135), (4, 140, 142)]))
   expect latencies.corrected == [35, 2]
   expect latencies.never_sent == 3
   expect latencies.sent_early == 0
 }
 
 test "an early request is measured from its send, even if it finished before it was due" {
-  latencies = measure(scheduled([(1, 109, 112), (4, 112, 115)]))
+  latencies = measure(scheduled(5, [(1, 109, 112), (4, 112, 115)]))
   expect latencies.corrected == [3, 3]
   expect latencies.sent_early == 2
 }
@@ -40,9 +28,9 @@ test "evenly spaced sends aren't taken for a schedule" {
 
 test "pooling keeps each request as its own worker measured it" {
   pooled = pool([
-    measure(scheduled([(0, 100, 135), (1, 135, 137)])),
+    measure(scheduled(5, [(0, 100, 135), (1, 135, 137)])),
     measure(unscheduled([(0, 9)])),
-    measure(scheduled([(0, 99, 103)])),
+    measure(scheduled(5, [(0, 99, 103)])),
   ])
   expect pooled.raw == [35, 2, 9, 4]
   expect pooled.corrected == [35, 27, 9, 4]
@@ -52,7 +40,7 @@ test "pooling keeps each request as its own worker measured it" {
 
 test "a scheduled request is placed by when it was due, whether it went out late, early or never" {
   // Slots 0 and 4 went out during the range, and slots 1 and 3 didn't.
-  trace = scheduled([(0, 115, 116), (1, 150, 190), (3, 105, 107), (4, 125, 126)])
+  trace = scheduled(5, [(0, 115, 116), (1, 150, 190), (3, 105, 107), (4, 125, 126)])
   latencies = measure(trace, Range { from: 10, to: 40 })
   expect latencies.raw == [40, 2]
   expect latencies.corrected == [80, 2]
@@ -70,7 +58,7 @@ test "an unscheduled request is placed from the earliest send, wherever that's l
 test "a range after the end of a run leaves every request outside" {
   range = Range { from: 41, to: none }
   pooled =
-    pool([measure(scheduled([(4, 190, 191)]), range), measure(unscheduled([(0, 90)]), range)])
+    pool([measure(scheduled(5, [(4, 190, 191)]), range), measure(unscheduled([(0, 90)]), range)])
   expect pooled.raw == [] and pooled.never_sent == 0
   expect pooled.outside == Counts { sent: 2, never_sent: 4 }
 }

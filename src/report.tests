@@ -1,14 +1,7 @@
-import ./trace { Pace, Request, Schedule, ScheduledTrace }
+import ./test_traces { scheduled, unscheduled }
 import ./units { TypedTime }
 
-// A request is due every 10 ns from 0. Each row is (sent, finished), for the slots in turn.
-fn scheduled(count: Int, rows: [(Nanos, Nanos)]) -> Trace {
-  var trace = ScheduledTrace(Schedule { start: 0, pace: Pace { requests: 1, period: 10 }, count })
-  for slot, (sent, finished) in rows { trace.add(slot, Request { sent, finished }) }
-  :scheduled(trace)
-}
-
-const closed_loop: Trace = :unscheduled([Request { sent: 0, finished: 7 }])
+const closed_loop = unscheduled([(0, 7)])
 
 fn report_of(traces: [Trace]) -> Text {
   var report = Report([50, 100])
@@ -17,39 +10,40 @@ fn report_of(traces: [Trace]) -> Text {
 }
 
 test "a mixed run says what was corrected, what wasn't and what was never sent" {
-  expect report_of([scheduled(4, [(0, 40), (40, 41), (41, 42)]), closed_loop]) == """
-    All 2 traces, pooled
-      4 requests sent, 1 scheduled but never sent.
-      Partly corrected: no schedule was declared for 1 request in 1 trace, pooled as measured.
+  expect report_of([scheduled(4, [(0, 100, 140), (1, 140, 141), (2, 141, 142)]), closed_loop])
+    == """
+      All 2 traces, pooled
+        4 requests sent, 1 scheduled but never sent.
+        Partly corrected: no schedule was declared for 1 request in 1 trace, pooled as measured.
 
-      percentile  raw (ns)  corrected (ns)  with unsent (ns)
-      p50                1              22                31
-      max               40              40             never
+        percentile  raw (ns)  corrected (ns)  with unsent (ns)
+        p50                1              22                31
+        max               40              40             never
 
-    Trace w0
-      3 requests sent, 1 scheduled but never sent.
-      Corrected: latencies run from when each request was due.
+      Trace w0
+        3 requests sent, 1 scheduled but never sent.
+        Corrected: latencies run from when each request was due.
 
-      percentile  raw (ns)  corrected (ns)  with unsent (ns)
-      p50                1              31                31
-      max               40              40             never
+        percentile  raw (ns)  corrected (ns)  with unsent (ns)
+        p50                1              31                31
+        max               40              40             never
 
-    Trace w1
-      1 request sent.
-      Not corrected: no schedule was declared, so latencies stay as measured.
+      Trace w1
+        1 request sent.
+        Not corrected: no schedule was declared, so latencies stay as measured.
 
-      percentile  raw (ns)
-      p50                7
-      max                7
+        percentile  raw (ns)
+        p50                7
+        max                7
 
-    A request that was never sent has no latency, so "raw" and "corrected" leave it out, and may
-    look too good. "with unsent" is "corrected" with each one counted as never finishing.
+      A request that was never sent has no latency, so "raw" and "corrected" leave it out, and may
+      look too good. "with unsent" is "corrected" with each one counted as never finishing.
 
-    """
+      """
 }
 
 test "a single trace has one section, which counts its early sends" {
-  expect report_of([scheduled(2, [(0, 3), (8, 9)])]) == """
+  expect report_of([scheduled(2, [(0, 100, 103), (1, 108, 109)])]) == """
     Trace w0
       2 requests sent, 0 scheduled but never sent.
       Corrected: latencies run from when each request was due.
@@ -63,28 +57,28 @@ test "a single trace has one section, which counts its early sends" {
 }
 
 test "the pool is corrected if every trace has a schedule, and not if none has" {
-  on_time = scheduled(1, [(0, 3)])
+  on_time = scheduled(1, [(0, 100, 103)])
   expect report_of([on_time, on_time]).lines()[2].starts_with("  Corrected:")
   expect report_of([closed_loop, closed_loop]).lines()[2].starts_with("  Not corrected:")
   expect not report_of([closed_loop, closed_loop]).contains("corrected (ns)")
 }
 
 test "a partly corrected pool counts the requests of every trace that has no schedule" {
-  busy: Trace = :unscheduled(List.filled(3, Request { sent: 0, finished: 7 }))
-  expect report_of([closed_loop, scheduled(1, [(0, 3)]), busy]).lines()[2]
+  busy = unscheduled([(0, 7), (0, 7), (0, 7)])
+  expect report_of([closed_loop, scheduled(1, [(0, 100, 103)]), busy]).lines()[2]
     == "  Partly corrected: no schedule was declared for 4 requests in 2 traces, pooled as measured."
 }
 
 test "the pool counts the early sends of every trace" {
-  early = scheduled(2, [(0, 3), (8, 9)])
+  early = scheduled(2, [(0, 100, 103), (1, 108, 109)])
   expect report_of([early, closed_loop, early]).lines()[3]
     == "  Sent early, and so measured from the send: 2 requests."
 }
 
 test "never-sent requests are explained only if there are some" {
-  on_time = scheduled(1, [(0, 3)])
+  on_time = scheduled(1, [(0, 100, 103)])
   expect not report_of([on_time, each(on_time, closed_loop)]).contains("with unsent")
-  expect report_of([on_time, scheduled(2, [(0, 3)])]).ends_with(unsent_legend)
+  expect report_of([on_time, scheduled(2, [(0, 100, 103)])]).ends_with(unsent_legend)
 }
 
 test "workers that sent nothing are reported, however much they meant to send" {
@@ -108,7 +102,7 @@ fn judgment_of(traces: [Trace], typed_limits: Str, from: Str = "0s") -> Judgment
 }
 
 test "each limit gets a line in the order given, and one failure fails the run" {
-  stalled = scheduled(3, [(0, 40), (40, 41), (41, 42)])
+  stalled = scheduled(3, [(0, 100, 140), (1, 140, 141), (2, 141, 142)])
   judgment = judgment_of([stalled], "100=40ns 50=30ns 50=0.031us 50=30ns")
   expect judgment.render(:ns) == """
     PASS max 40 ns, limit 40ns (corrected)
@@ -122,7 +116,7 @@ test "each limit gets a line in the order given, and one failure fails the run" 
 }
 
 test "a verdict says how much of the pool was corrected" {
-  on_time = scheduled(1, [(0, 7)])
+  on_time = scheduled(1, [(0, 100, 107)])
   expect judgment_of([on_time, on_time], "50=1s").render(:ns).ends_with(" (corrected)\n")
   expect judgment_of([closed_loop, on_time], "50=1s").render(:ns).ends_with(" (partly corrected)\n")
   expect judgment_of([closed_loop, closed_loop], "50=1s")
@@ -131,7 +125,8 @@ test "a verdict says how much of the pool was corrected" {
 }
 
 test "a limit that falls among never-sent requests fails, however long it is" {
-  expect judgment_of([scheduled(2, [(0, 3)])], "50=3ns 50.000001=9223372036854775807ns").render(:ns)
+  expect judgment_of([scheduled(2, [(0, 100, 103)])], "50=3ns 50.000001=9223372036854775807ns")
+      .render(:ns)
     == """
       PASS p50 3 ns, limit 3ns (corrected)
       FAIL p50.000001 never, limit 9223372036854775807ns (corrected)
@@ -149,8 +144,8 @@ test "a limit on no requests fails" {
 }
 
 test "never-sent requests are noted beside the verdicts, in the range or out of it" {
-  gave_up = scheduled(4, [(0, 3)])
-  expect judgment_of([scheduled(1, [(0, 3)]), closed_loop], "1=1s").never_sent_notes() == []
+  gave_up = scheduled(4, [(0, 100, 103)])
+  expect judgment_of([scheduled(1, [(0, 100, 103)]), closed_loop], "1=1s").never_sent_notes() == []
   expect judgment_of([closed_loop, gave_up], "1=1s").never_sent_notes()
     == ["2 requests sent, 3 scheduled but never sent."]
   expect judgment_of([gave_up], "1=1s", from: "20ns").never_sent_notes() == [

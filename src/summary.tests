@@ -1,8 +1,8 @@
 import ./latencies { measure }
-import ./trace { Pace, Request, Schedule, ScheduledTrace }
+import ./test_traces { scheduled, unscheduled }
 
 fn steady_worker(requests: Size, latency: Nanos) -> Latencies {
-  measure(:unscheduled(List.filled(requests, Request { sent: 0, finished: latency })))
+  measure(unscheduled(List.filled(requests, (Nanos(0), latency))))
 }
 
 test "a busy worker outweighs a quiet one, which an average of percentiles would miss" {
@@ -13,12 +13,8 @@ test "a busy worker outweighs a quiet one, which an average of percentiles would
 }
 
 test "a worker that stalls and then gives up is measured three ways" {
-  schedule = Schedule { start: 0, pace: Pace { requests: 1, period: 10 }, count: 5 }
-  var trace = ScheduledTrace(schedule)
-  trace.add(0, Request { sent: 0, finished: 40 })
-  trace.add(1, Request { sent: 40, finished: 41 })
-  trace.add(2, Request { sent: 41, finished: 42 })
-  expect summarize(measure(:scheduled(trace)), [50, 90]).rows == [
+  trace = scheduled(5, [(0, 100, 140), (1, 140, 141), (2, 141, 142)])
+  expect summarize(measure(trace), [50, 90]).rows == [
     Row { percent: 50, raw: 1, corrected: 31, with_unsent: 40 },
     Row { percent: 90, raw: 40, corrected: 40, with_unsent: none },
   ]

@@ -1,16 +1,5 @@
 import ./range { whole_run }
-import ./trace { Pace, Request, Schedule, ScheduledTrace }
-
-// A request is due every 10 ns from 100. Each row is (sent, finished), for the slots in turn.
-fn scheduled(count: Int, rows: [(Nanos, Nanos)]) -> Trace {
-  var trace = ScheduledTrace(Schedule { start: 100, pace: Pace { requests: 1, period: 10 }, count })
-  for slot, (sent, finished) in rows { trace.add(slot, Request { sent, finished }) }
-  :scheduled(trace)
-}
-
-fn unscheduled(rows: [(Nanos, Nanos)]) -> Trace {
-  :unscheduled(rows.map(((sent, finished)) => Request { sent, finished }))
-}
+import ./test_traces { scheduled, unscheduled }
 
 fn timeline_of(traces: [Trace], range: Range, length: Nanos) -> Timeline {
   var timeline = Timeline(Grid { range, length })
@@ -19,7 +8,10 @@ fn timeline_of(traces: [Trace], range: Range, length: Nanos) -> Timeline {
 }
 
 test "a window pools its traces, whichever of them runs longer" {
-  traces: List<Trace> = [scheduled(3, [(100, 135), (135, 137)]), unscheduled([(65, 69), (5, 6)])]
+  traces: List<Trace> = [
+    scheduled(3, [(0, 100, 135), (1, 135, 137)]),
+    unscheduled([(65, 69), (5, 6)]),
+  ]
   rows = timeline_of(each(traces, traces.reversed()), whole_run, length: 20).rows([50, 100])
   expect rows == [
     TimelineRow { range: Range { from: 0, to: 20 }, sent: 3, never_sent: 0, figures: [27, 35] },
@@ -54,7 +46,7 @@ test "a timeline may have 10,000 rows, and no more" {
 
 test "the largest schedule is split without visiting its slots" {
   most = Int.max_value()
-  rows = timeline_of([scheduled(most, [(100, 101)])], whole_run, length: most).rows([50])
+  rows = timeline_of([scheduled(most, [(0, 100, 101)])], whole_run, length: most).rows([50])
   expect rows.size == 10
   expect rows.sum(row => Int(row.never_sent)) == most - 1
   expect timeline_of([scheduled(most, [])], whole_run, length: 1).is_too_long
