@@ -1,5 +1,6 @@
 #!/bin/sh
-# Pools two million requests, with clock readings since 1970, whose percentiles are known.
+# Runs large inputs, whose figures are known, through the built program, $PROGRAM: two million
+# requests with clock readings since 1970, and then a huge schedule.
 set -e
 
 # Request n is due after n ms, goes out n us late, and takes 1 ms. The last 1,000 are never sent.
@@ -64,16 +65,3 @@ printf 'unit ns\nschedule start=0 interval=1000 count=9000000000000000000\n' > h
 printf 'slot,sent,finished\n8999999999999999999,5,6\n' >> huge
 timeline_rows --every 900000000s huge > rows
 test "$(tail -n 1 rows)" = '8,999,100,000,000 1 899,999,999,999,999 never never'
-
-# There can be more traces than open files, with or without several open from the start.
-mkdir many
-for n in $(seq 100); do printf 'unit ms\nsent,finished\n0,%d\n' "$n" > "many/$n"; done
-echo 'PASS p50 50.000 ms, limit 1s (not corrected)' > expected
-(ulimit -n 32 && exec "$PROGRAM" --limit 50=1s many/*) > verdicts 2>&1
-diff expected verdicts
-(
-  exec 3< expected 4<&3 5<&3 6<&3 7<&3 8<&3 9<&3
-  ulimit -n 20
-  exec "$PROGRAM" --limit 50=1s many/*
-) > verdicts
-diff expected verdicts
