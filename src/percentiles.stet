@@ -1,7 +1,6 @@
 // Nearest-rank percentiles: each one is a latency that was really seen, with no interpolation.
-import ./units { Count, Nanos }
+import ./units { Count, Millionths, Nanos }
 
-pub type Millionths = Decimal(6)
 pub type Percent = Millionths where 0 < it <= 100, "must be above 0 and at most 100"
 
 pub fn read_percent(text: Str) -> Percent? { Percent.of(try Millionths.read(text)) }

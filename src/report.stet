@@ -26,7 +26,7 @@ type Section { title: Text, correction: Correction, summary: Summary }
   }
 
 // Whether `correction` is the truth about which of `traces` declared a schedule.
-spec fn labels(correction: Correction, traces: [Trace], range: Range) -> Bool {
+spec fn is_correction_of(correction: Correction, traces: [Trace], range: Range) -> Bool {
   unscheduled = traces.filter(trace => trace.schedule() is none)
   match correction {
     :full => unscheduled.size == 0
@@ -39,7 +39,7 @@ spec fn labels(correction: Correction, traces: [Trace], range: Range) -> Bool {
 
 // Whether `section` is about the requests of `traces` in `range`, and counts each of the rest once.
 spec fn describes(section: Section, traces: [Trace], range: Range, percents: [Percent]) -> Bool {
-  labels(section.correction, traces, range)
+  is_correction_of(section.correction, traces, range)
     and summarizes(
       section.summary,
       percents,
@@ -148,11 +148,11 @@ pub fn Report.render(self, unit: Unit) -> Text {
 
 fn Report.outline(self) -> List<Section> {
   // The pool comes first if there are several traces, and then each has a section of its own.
-  spec pools = Int(@traces.size > 1)
-  claim result.size == pools + @traces.size
+  spec first_trace_at = Int(@traces.size > 1)
+  claim result.size == first_trace_at + @traces.size
   claim if @traces.size > 1 { describes(result[0], @traces, @selection.range(), @percents) }
   claim every index, trace in @traces {
-    describes(result[pools + index], [trace], @selection.range(), @percents)
+    describes(result[first_trace_at + index], [trace], @selection.range(), @percents)
   }
 
   claim result.any(section => section.summary.never_sent > 0) == @has_never_sent()

@@ -39,20 +39,22 @@ pub spec fn samples_of(trace: Trace) -> [Sample] {
 
 // Works out a trace's samples as they're asked for, since a list of them would be larger than the
 // trace.
-pub type Samples { pub readonly trace: read Trace, start: Nanos }
+pub type Samples {
+  pub readonly trace: read Trace,
+  earliest_send: Nanos?,  // Only a trace with no schedule needs this, to place its requests.
+}
   claim if @trace is :unscheduled(requests) and requests.size > 0 {
-    @start == earliest_send(requests)
+    @earliest_send == earliest_send(requests)
   }
 
 pub fn Samples.new(trace: read Trace) -> Samples {
   claim identical(result.trace, trace)
 
-  start = match trace {
-    :unscheduled(requests) => if requests.is_empty() { 0 } else { earliest_send(requests) }
-    :scheduled(scheduled) => scheduled.schedule.start
+  if trace is :unscheduled(requests) and not requests.is_empty() {
+    return Samples { trace, earliest_send: earliest_send(requests) }
   }
 
-  Samples { trace, start }
+  Samples { trace, earliest_send: none }
 }
 
 pub fn Samples.size(self) -> Size {
@@ -69,7 +71,10 @@ pub fn Samples.at(self, index: Size) -> Sample {
   claim result == samples_of(@trace)[index]
 
   match @trace {
-    :unscheduled(requests) => unscheduled_sample(@start, requests[index])
+    :unscheduled(requests) => {
+      start = @earliest_send else panic("a trace with requests has an earliest send")
+      unscheduled_sample(start, requests[index])
+    }
     :scheduled(scheduled) => scheduled_sample(
       scheduled.schedule,
       scheduled.requests.key_at(index),

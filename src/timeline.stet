@@ -16,14 +16,14 @@ data Window { range: Range, corrected: List<Nanos> = [], never_sent: Count = 0 }
 pub data TimelineRow { range: Range, sent: Size, never_sent: Count, figures: List<Nanos?> }
 
 // Whether `window` has just what a report on its range would get from `traces`.
-spec fn pools(window: Window, traces: [Trace]) -> Bool {
+spec fn has_requests_of(window: Window, traces: [Trace]) -> Bool {
   window.corrected == traces.flat_map(trace => corrected_latencies(trace, window.range))
     and window.never_sent == traces.sum(trace => count_never_sent(trace, window.range))
 }
 
 spec fn are_windows(windows: [Window], grid: Grid, traces: [Trace]) -> Bool {
   every index, window in windows {
-    grid.has_window(index, window.range) and pools(window, traces)
+    grid.has_window(index, window.range) and has_requests_of(window, traces)
   }
 }
 
@@ -78,7 +78,7 @@ pub fn Timeline.add(edit self, trace: Trace) {
   if not @is_too_long {
     added = split(trace, @grid, Size(needed))
     merge(edit @windows, added)
-    proof merging_pools(old @windows, added, @windows, @grid, @traces, trace)
+    proof merging_adds_trace(old @windows, added, @windows, @grid, @traces, trace)
   }
 
   @traces = proof_only(@traces + [trace])

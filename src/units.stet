@@ -16,7 +16,7 @@ pub table Unit | nanos: Int {
 
 type Whole = Decimal(0)
 type Thousandths = Decimal(3)
-type Millionths = Decimal(6)
+pub type Millionths = Decimal(6)
 pub type Billionths = Decimal(9)
 
 // Reads a decimal number of this unit exactly. It's none if it's negative, too large, or finer than

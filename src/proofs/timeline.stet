@@ -24,7 +24,7 @@ spec fn is_merged(before: [Window], added: [Window], after: [Window]) -> Bool {
   }
 }
 
-proof fn merging_pools(
+proof fn merging_adds_trace(
   before: [Window],
   added: [Window],
   after: [Window],
@@ -37,7 +37,7 @@ proof fn merging_pools(
   require is_merged(before, added, after)
   claim are_windows(after, grid, traces + [trace])
 
-  prove every index, window in after { pools(window, traces + [trace]) } by {
+  prove every index, window in after { has_requests_of(window, traces + [trace]) } by {
     later_window_is_empty(traces, grid, before.size, index, window.range)
     later_window_is_empty([trace], grid, added.size, index, window.range)
   }
@@ -45,7 +45,7 @@ proof fn merging_pools(
 
 proof fn later_window_is_empty(traces: [Trace], grid: Grid, count: Int, index: Int, window: Range) {
   require grid.has_window(index, window), every trace in traces { fits(trace, grid, count) }
-  claim if index >= count { pools(Window { range: window }, traces) }
+  claim if index >= count { has_requests_of(Window { range: window }, traces) }
 
   if index >= count and traces.last() is some(trace) {
     later_window_is_empty(traces[..traces.size - 1], grid, count, index, window)
