@@ -6,6 +6,8 @@ import ./units { Count, Nanos }
 
 pub data Counts { sent: Size, never_sent: Count }
 
+pub fn Counts.is_empty(self) -> Bool { @sent == 0 and @never_sent == 0 }
+
 // The two lists have the same requests in the same order.
 pub type Latencies {
   pub readonly raw: List<Nanos>,

@@ -22,7 +22,7 @@ type Correction = full | partial(traces: Int, requests: Int) | not_corrected
 type Section { title: Text, correction: Correction, summary: Summary }
   // An uncorrected section has no place for never-sent requests, so it mustn't have any.
   claim if @correction is :not_corrected {
-    @summary.never_sent == 0 and @summary.outside.never_sent == 0
+    @summary.inside.never_sent == 0 and @summary.outside.never_sent == 0
   }
 
 // Whether `correction` is the truth about which of `traces` declared a schedule.
@@ -142,7 +142,7 @@ pub fn Report.render(self, unit: Unit) -> Text {
   if @selection.has_range() { blocks.push(@selection.heading()) }
   blocks.append(sections.map(section => section.render(unit, @selection.has_range())))
   blocks.append(@timeline_blocks(sections, unit))
-  if sections.any(section => section.summary.never_sent > 0) { blocks.push(unsent_legend) }
+  if sections.any(section => section.summary.inside.never_sent > 0) { blocks.push(unsent_legend) }
   blocks.join("\n")
 }
 
@@ -155,7 +155,7 @@ fn Report.outline(self) -> List<Section> {
     describes(result[first_trace_at + index], [trace], @selection.range(), @percents)
   }
 
-  claim result.any(section => section.summary.never_sent > 0) == @has_never_sent()
+  claim result.any(section => section.summary.inside.never_sent > 0) == @has_never_sent()
 
   if @sections.size > 1 { [@overall()] + @sections } else { @sections }
 }
@@ -177,7 +177,10 @@ fn Report.overall(self) -> Section {
   } else if as_measured.size == @sections.size {
     :not_corrected
   } else {
-    :partial(traces: as_measured.size, requests: as_measured.sum(section => section.summary.sent))
+    :partial(
+      traces: as_measured.size,
+      requests: as_measured.sum(section => section.summary.inside.sent),
+    )
   }
 
   Section {
@@ -207,8 +210,10 @@ fn Section.notes(self, has_range: Bool) -> List<Text> {
   claim result.size == 2 + Int(@summary.sent_early > 0) + Int(has_range)
 
   // Requests that were never sent are always counted.
-  claim if @summary.never_sent > 0 {
-    result[0].ends_with(", {@summary.never_sent.text().with_commas()} scheduled but never sent.")
+  claim if @summary.inside.never_sent > 0 {
+    result[0].ends_with(
+      ", {@summary.inside.never_sent.text().with_commas()} scheduled but never sent."
+    )
   }
 
   claim if has_range and @summary.outside.never_sent > 0 {
@@ -223,13 +228,9 @@ fn Section.notes(self, has_range: Bool) -> List<Text> {
     :not_corrected => "Not corrected:"
   })
 
-  inside = Counts { sent: @summary.sent, never_sent: @summary.never_sent }
-  var notes: List<Text> = [@describe_counts(inside), @correction.describe()]
+  var notes: List<Text> = [@inside_note(), @correction.describe()]
   notes.append(@early_notes())
-  if has_range {
-    notes.push("Outside the range: {@describe_counts(@summary.outside)}")
-  }
-
+  if has_range { notes.push(@outside_note()) }
   notes
 }
 
@@ -246,6 +247,10 @@ fn Section.early_notes(self) -> List<Text> {
   if @summary.sent_early == 0 { return [] }
   ["Sent early, and so measured from the send: {@summary.sent_early.with_noun("request")}."]
 }
+
+fn Section.inside_note(self) -> Text { @describe_counts(@summary.inside) }
+
+fn Section.outside_note(self) -> Text { "Outside the range: {@describe_counts(@summary.outside)}" }
 
 fn Section.describe_counts(self, counts: Counts) -> Text {
   sent = "{counts.sent.with_noun("request")} sent"
@@ -288,10 +293,14 @@ fn sole_column(never_sent: Count) -> Column {
 fn Section.columns(self) -> List<Column> {
   claim result.has(:raw)
   claim result.has(:corrected) == (@correction is not :not_corrected)
-  claim result.has(:with_unsent) == (@summary.never_sent > 0)
+  claim result.has(:with_unsent) == (@summary.inside.never_sent > 0)
 
   if @correction is :not_corrected { return [:raw] }
-  if @summary.never_sent == 0 { [:raw, :corrected] } else { [:raw, :corrected, :with_unsent] }
+  if @summary.inside.never_sent == 0 {
+    [:raw, :corrected]
+  } else {
+    [:raw, :corrected, :with_unsent]
+  }
 }
 
 fn Section.table(self, unit: Unit) -> Text {
@@ -313,7 +322,9 @@ fn Report.timeline_blocks(self, sections: [Section], unit: Unit) -> List<Text> {
   length = @selection.window_length else return []
   first = sections[0]
   var notes: List<Text> = [first.correction.describe()]
-  if first.summary.never_sent > 0 { notes.push("Never-sent requests count as never finishing.") }
+  if first.summary.inside.never_sent > 0 {
+    notes.push("Never-sent requests count as never finishing.")
+  }
 
   layout = TimelineLayout {
     from_unit: length.unit,
@@ -358,10 +369,10 @@ fn TimelineLayout.table(self, rows: [TimelineRow], percents: [Percent]) -> Text 
 }
 
 fn TimelineLayout.cells(self, row: TimelineRow) -> List<Text> {
-  var cells: List<Text> = [@from_unit.show_exactly(row.range.from), row.sent.with_commas()]
-  if @has_schedule { cells.push(row.never_sent.text().with_commas()) }
+  var cells: List<Text> = [@from_unit.show_exactly(row.range.from), row.counts.sent.with_commas()]
+  if @has_schedule { cells.push(row.counts.never_sent.text().with_commas()) }
 
-  column = sole_column(row.never_sent)
+  column = sole_column(row.counts.never_sent)
   for figure in row.figures { cells.push(column.show(figure, @unit)) }
   cells
 }

@@ -12,10 +12,9 @@ pub data Row {
 }
 
 pub data Summary {
-  sent: Size,
-  never_sent: Count,
+  inside: Counts,   // The requests in the range.
+  outside: Counts,  // All the others, which `sent_early` and `rows` leave out.
   sent_early: Size,
-  outside: Counts,
   rows: List<Row>,
 }
 
@@ -27,8 +26,8 @@ pub spec fn summarizes(
   corrected: [Nanos],
   never_sent: Int,
 ) -> Bool {
-  summary.sent == raw.size
-    and summary.never_sent == never_sent
+  summary.inside.sent == raw.size
+    and summary.inside.never_sent == never_sent
     and summary.rows.size == percents.size
     and every index, row in summary.rows {
       row.percent == percents[index]
@@ -63,10 +62,9 @@ pub fn summarize(latencies: Latencies, percents: [Percent]) -> Summary {
   })
 
   Summary {
-    sent: latencies.raw.size,
-    never_sent: latencies.never_sent,
-    sent_early: latencies.sent_early,
+    inside: Counts { sent: latencies.raw.size, never_sent: latencies.never_sent },
     outside: latencies.outside,
+    sent_early: latencies.sent_early,
     rows,
   }
 }

@@ -8,7 +8,7 @@ fn steady_worker(requests: Size, latency: Nanos) -> Latencies {
 test "a busy worker outweighs a quiet one, which an average of percentiles would miss" {
   workers = [steady_worker(requests: 99, latency: 2), steady_worker(requests: 1, latency: 1000)]
   summary = summarize_overall(workers, [50, 99, 100])
-  expect summary.sent == 100
+  expect summary.inside.sent == 100
   expect summary.rows.map(row => row.raw) == [2, 2, 1000]  // The average is 501 for each.
 }
 

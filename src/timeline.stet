@@ -1,7 +1,7 @@
 // Pools the requests of all the traces by window, to show when in the run they were slow.
 part proofs/timeline
 
-import ./latencies { corrected_latencies, count_never_sent }
+import ./latencies { Counts, corrected_latencies, count_never_sent }
 import ./percentiles { Distribution, Percent, is_percentile }
 import ./range { Grid, Place, Range }
 import ./samples { Samples, samples_of }
@@ -13,7 +13,7 @@ pub const max_rows = 10_000
 data Window { range: Range, corrected: List<Nanos> = [], never_sent: Count = 0 }
 
 // A window's counts, and its percentiles with the requests never sent ranked after all the others.
-pub data TimelineRow { range: Range, sent: Size, never_sent: Count, figures: List<Nanos?> }
+pub data TimelineRow { range: Range, counts: Counts, figures: List<Nanos?> }
 
 // Whether `window` has just what a report on its range would get from `traces`.
 spec fn has_requests_of(window: Window, traces: [Trace]) -> Bool {
@@ -42,11 +42,11 @@ pub spec fn places_of(trace: Trace) -> [Place] {
 // Whether `row` has the counts of a report on its range, and its figures "with unsent".
 pub spec fn is_row_of(row: TimelineRow, traces: [Trace], percents: [Percent]) -> Bool {
   corrected = traces.flat_map(trace => corrected_latencies(trace, row.range))
-  row.sent == corrected.size
-    and row.never_sent == traces.sum(trace => count_never_sent(trace, row.range))
+  row.counts.sent == corrected.size
+    and row.counts.never_sent == traces.sum(trace => count_never_sent(trace, row.range))
     and row.figures.size == percents.size
     and every index, figure in row.figures {
-      is_percentile(figure, percents[index], corrected, row.never_sent)
+      is_percentile(figure, percents[index], corrected, row.counts.never_sent)
     }
 }
 
@@ -178,8 +178,7 @@ fn Window.row(self, percents: [Percent]) -> TimelineRow {
   corrected = Distribution.of(@corrected)
   TimelineRow {
     range: @range,
-    sent: @corrected.size,
-    never_sent: @never_sent,
+    counts: Counts { sent: @corrected.size, never_sent: @never_sent },
     figures: percents.map(percent => corrected.percentile(percent, unfinished: @never_sent)),
   }
 }

@@ -14,20 +14,26 @@ test "a window pools its traces, whichever of them runs longer" {
   ]
   rows = timeline_of(each(traces, traces.reversed()), whole_run, length: 20).rows([50, 100])
   expect rows == [
-    TimelineRow { range: Range { from: 0, to: 20 }, sent: 3, never_sent: 0, figures: [27, 35] },
+    TimelineRow {
+      range: Range { from: 0, to: 20 },
+      counts: Counts { sent: 3, never_sent: 0 },
+      figures: [27, 35],
+    },
     TimelineRow {
       range: Range { from: 20, to: 40 },
-      sent: 0,
-      never_sent: 1,
+      counts: Counts { sent: 0, never_sent: 1 },
       figures: [none, none],
     },
     TimelineRow {
       range: Range { from: 40, to: 60 },
-      sent: 0,
-      never_sent: 0,
+      counts: Counts { sent: 0, never_sent: 0 },
       figures: [none, none],
     },
-    TimelineRow { range: Range { from: 60, to: 80 }, sent: 1, never_sent: 0, figures: [4, 4] },
+    TimelineRow {
+      range: Range { from: 60, to: 80 },
+      counts: Counts { sent: 1, never_sent: 0 },
+      figures: [4, 4],
+    },
   ]
 }
 
@@ -48,6 +54,6 @@ test "the largest schedule is split without visiting its slots" {
   most = Int.max_value()
   rows = timeline_of([scheduled(most, [(0, 100, 101)])], whole_run, length: most).rows([50])
   expect rows.size == 10
-  expect rows.sum(row => Int(row.never_sent)) == most - 1
+  expect rows.sum(row => Int(row.counts.never_sent)) == most - 1
   expect timeline_of([scheduled(most, [])], whole_run, length: 1).is_too_long
 }

@@ -79,7 +79,7 @@ fn Report.idle_names(self) -> List<Text> {
 
   var names = List<Text>()
   for index, section in @sections {
-    if section.summary.sent == 0 and section.summary.never_sent == 0 { names.push(@names[index]) }
+    if section.summary.inside.is_empty() { names.push(@names[index]) }
   }
 
   names
@@ -103,7 +103,7 @@ fn Judgment.line(self, verdict: Verdict, unit: Unit) -> Text {
 
   outcome = if verdict.passes() { "PASS" } else { "FAIL" }
   figure = verdict.figure.map(time => "{unit.show(time)} {unit.name}")
-    else sole_column(@pooled.summary.never_sent).if_missing
+    else sole_column(@pooled.summary.inside.never_sent).if_missing
   correction = match @pooled.correction {
     :full => "corrected"
     :partial(_, _) => "partly corrected"
@@ -133,7 +133,7 @@ fn idle_note(name: Str) -> Text {
 }
 
 fn Judgment.never_sent_notes(self) -> List<Text> {
-  spec inside = @pooled.summary.never_sent
+  spec inside = @pooled.summary.inside.never_sent
   spec elsewhere = @pooled.summary.outside.never_sent
   claim result.size == Int(inside > 0) + Int(elsewhere > 0)
   claim if inside > 0 {
@@ -146,15 +146,8 @@ fn Judgment.never_sent_notes(self) -> List<Text> {
     )
   }
 
-  Summary { sent, never_sent, outside, .. } = @pooled.summary
   var notes = List<Text>()
-  if never_sent > 0 {
-    notes.push(@pooled.describe_counts(Counts { sent, never_sent }))
-  }
-
-  if outside.never_sent > 0 {
-    notes.push("Outside the range: {@pooled.describe_counts(outside)}")
-  }
-
+  if @pooled.summary.inside.never_sent > 0 { notes.push(@pooled.inside_note()) }
+  if @pooled.summary.outside.never_sent > 0 { notes.push(@pooled.outside_note()) }
   notes
 }

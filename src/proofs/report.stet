@@ -27,7 +27,7 @@ proof fn uncorrected_sections_add_up(sections: [Section], traces: [Trace], range
   require sections.size == traces.size
   require every index, trace in traces {
     (sections[index].correction is :not_corrected) == (trace.schedule() is none)
-      and sections[index].summary.sent == samples_in(trace, range).size
+      and sections[index].summary.inside.sent == samples_in(trace, range).size
   }
 
   spec as_measured = sections.filter(section => section.correction is :not_corrected)
@@ -38,7 +38,7 @@ proof fn uncorrected_sections_add_up(sections: [Section], traces: [Trace], range
   }
 
   claim as_measured.size == unscheduled.size
-  claim as_measured.sum(section => section.summary.sent)
+  claim as_measured.sum(section => section.summary.inside.sent)
     == unscheduled.sum(trace => samples_in(trace, range).size)
 
   if traces.size > 0 {
@@ -54,7 +54,8 @@ pub proof fn row_matches_its_own_section(
   percents: [Percent],
 ) {
   require is_row_of(row, traces, percents), describes(section, traces, row.range, percents)
-  claim row.sent == section.summary.sent and row.never_sent == section.summary.never_sent
+  claim row.counts.sent == section.summary.inside.sent
+    and row.counts.never_sent == section.summary.inside.never_sent
   claim row.figures == section.summary.rows.map(each => each.with_unsent)
 
   spec corrected = traces.flat_map(trace => corrected_latencies(trace, row.range))
@@ -65,7 +66,7 @@ pub proof fn row_matches_its_own_section(
       each.with_unsent,
       percents[index],
       corrected,
-      row.never_sent,
+      row.counts.never_sent,
     )
   }
 }
