@@ -267,27 +267,28 @@ fn Correction.describe(self) -> Text {
   }
 }
 
-table Column  | heading: Str  | if_missing: Str {
-  raw         | "raw"         | "-"
-  corrected   | "corrected"   | "-"
-  with_unsent | "with unsent" | "never"
+table Column  | heading: Str {
+  raw         | "raw"
+  corrected   | "corrected"
+  with_unsent | "with unsent"
 }
 
-fn Column.figure(self, row: Row) -> Nanos? {
+fn Column.cell(self, row: Row, never_sent: Count, unit: Unit) -> Text {
   match self {
-    :raw => row.raw
-    :corrected => row.corrected
-    :with_unsent => row.with_unsent
+    :raw => figure_cell(row.raw, unit, unfinished: 0)
+    :corrected => figure_cell(row.corrected, unit, unfinished: 0)
+    :with_unsent => figure_cell(row.with_unsent, unit, unfinished: never_sent)
   }
 }
 
-fn Column.show(self, figure: Nanos?, unit: Unit) -> Text {
-  figure.map(time => unit.show(time)) else @if_missing
+fn figure_cell(figure: Nanos?, unit: Unit, unfinished: Count) -> Text {
+  figure.map(time => unit.show(time)) else missing_figure(unfinished)
 }
 
-// The column that a timeline's or a limit's figure is shown as.
-fn sole_column(never_sent: Count) -> Column {
-  if never_sent > 0 { :with_unsent } else { :corrected }
+// What stands in for a percentile that has no time. Either it falls among the `unfinished` requests
+// that it counts as never finishing, or there were no requests to rank.
+fn missing_figure(unfinished: Count) -> Text {
+  if unfinished > 0 { "never" } else { "-" }
 }
 
 fn Section.columns(self) -> List<Column> {
@@ -308,7 +309,7 @@ fn Section.table(self, unit: Unit) -> Text {
   headings = columns.map(column => "{column.heading} ({unit.name})")
   var lines: List<List<Text>> = [["percentile"] + headings]
   for row in @summary.rows {
-    cells = columns.map(column => column.show(column.figure(row), unit))
+    cells = columns.map(column => column.cell(row, @summary.inside.never_sent, unit))
     lines.push([label(row.percent)] + cells)
   }
 
@@ -371,9 +372,10 @@ fn TimelineLayout.table(self, rows: [TimelineRow], percents: [Percent]) -> Text 
 fn TimelineLayout.cells(self, row: TimelineRow) -> List<Text> {
   var cells: List<Text> = [@from_unit.show_exactly(row.range.from), row.counts.sent.with_commas()]
   if @has_schedule { cells.push(row.counts.never_sent.text().with_commas()) }
+  for figure in row.figures {
+    cells.push(figure_cell(figure, @unit, row.counts.never_sent))
+  }
 
-  column = sole_column(row.counts.never_sent)
-  for figure in row.figures { cells.push(column.show(figure, @unit)) }
   cells
 }
 

@@ -103,7 +103,7 @@ fn Judgment.line(self, verdict: Verdict, unit: Unit) -> Text {
 
   outcome = if verdict.passes() { "PASS" } else { "FAIL" }
   figure = verdict.figure.map(time => "{unit.show(time)} {unit.name}")
-    else sole_column(@pooled.summary.inside.never_sent).if_missing
+    else missing_figure(@pooled.summary.inside.never_sent)
   correction = match @pooled.correction {
     :full => "corrected"
     :partial(_, _) => "partly corrected"
