@@ -96,22 +96,12 @@ pub fn measure(trace: Trace, range: Range = whole_run) -> Latencies {
   Latencies { raw, corrected, never_sent, sent_early, outside }
 }
 
-// Joins the workers' requests into one set, keeping every request of every worker.
-pub fn pool(workers: [Latencies]) -> Latencies {
-  claim result.raw == workers.flat_map(worker => worker.raw)
-  claim result.corrected == workers.flat_map(worker => worker.corrected)
-  claim result.never_sent == workers.sum(worker => worker.never_sent)
-  claim result.sent_early == workers.sum(worker => worker.sent_early)
-  claim result.outside.sent == workers.sum(worker => worker.outside.sent)
-  claim result.outside.never_sent == workers.sum(worker => worker.outside.never_sent)
-
+pub fn Latencies.empty() -> Latencies {
   outside = Counts { sent: 0, never_sent: 0 }
-  var pooled = Latencies { raw: [], corrected: [], never_sent: 0, sent_early: 0, outside }
-  for worker in workers { pooled.include(worker) }
-  pooled
+  Latencies { raw: [], corrected: [], never_sent: 0, sent_early: 0, outside }
 }
 
-fn Latencies.include(edit self, other: Latencies) {
+pub fn Latencies.include(edit self, other: Latencies) {
   @raw.extend(other.raw)
   @corrected.extend(other.corrected)
   @never_sent += other.never_sent

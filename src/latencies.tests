@@ -26,18 +26,6 @@ test "evenly spaced sends aren't taken for a schedule" {
   expect latencies.never_sent == 0
 }
 
-test "pooling keeps each request as its own worker measured it" {
-  pooled = pool([
-    measure(scheduled(5, [(0, 100, 135), (1, 135, 137)])),
-    measure(unscheduled([(0, 9)])),
-    measure(scheduled(5, [(0, 99, 103)])),
-  ])
-  expect pooled.raw == [35, 2, 9, 4]
-  expect pooled.corrected == [35, 27, 9, 4]
-  expect pooled.never_sent == 7
-  expect pooled.sent_early == 1
-}
-
 test "a scheduled request is placed by when it was due, whether it went out late, early or never" {
   // Slots 0 and 4 went out during the range, and slots 1 and 3 didn't.
   trace = scheduled(5, [(0, 115, 116), (1, 150, 190), (3, 105, 107), (4, 125, 126)])
@@ -53,12 +41,4 @@ test "an unscheduled request is placed from the earliest send, wherever that's l
   latencies = measure(trace, Range { from: 10, to: 20 })
   expect latencies.raw == [80, 4]
   expect latencies.outside == Counts { sent: 2, never_sent: 0 }
-}
-
-test "a range after the end of a run leaves every request outside" {
-  range = Range { from: 41, to: none }
-  pooled =
-    pool([measure(scheduled(5, [(4, 190, 191)]), range), measure(unscheduled([(0, 90)]), range)])
-  expect pooled.raw == [] and pooled.never_sent == 0
-  expect pooled.outside == Counts { sent: 2, never_sent: 4 }
 }

@@ -11,16 +11,17 @@ import ./limit { Limit, percentile_decides }
 import ./percentiles { Percent, is_percentile, percentile_is_unique }
 import ./range { Grid, Place, Range }
 import ./selection { Selection }
-import ./summary { Row, Summary, never_flatters, summarize, summarize_overall, summarizes }
+import ./summary { Row, Summary, never_flatters, summarize, summarizes }
 import ./timeline { Timeline, TimelineRow, fits, is_row_of, places_of }
 import ./trace { Trace }
 import ./units { Count, Nanos, Unit }
 
-// How much of a section had a schedule to be corrected against.
+// How many of some traces had a schedule to be corrected against.
 type Correction = full | partial(traces: Int, requests: Int) | not_corrected
 
-type Section { title: Text, correction: Correction, summary: Summary }
-  // An uncorrected section has no place for never-sent requests, so it mustn't have any.
+// What one trace shows, or several pooled.
+type Findings { correction: Correction, summary: Summary }
+  // Without a schedule, never-sent requests aren't shown, so there mustn't be any.
   claim if @correction is :not_corrected {
     @summary.inside.never_sent == 0 and @summary.outside.never_sent == 0
   }
@@ -37,39 +38,44 @@ spec fn is_correction_of(correction: Correction, traces: [Trace], range: Range) 
   }
 }
 
-// Whether `section` is about the requests of `traces` in `range`, and counts each of the rest once.
-spec fn describes(section: Section, traces: [Trace], range: Range, percents: [Percent]) -> Bool {
-  is_correction_of(section.correction, traces, range)
+// Whether `findings` are about the requests of `traces` in `range`, and count each of the rest
+// once.
+spec fn describes(findings: Findings, traces: [Trace], range: Range, percents: [Percent]) -> Bool {
+  is_correction_of(findings.correction, traces, range)
     and summarizes(
-      section.summary,
+      findings.summary,
       percents,
       traces.flat_map(trace => raw_latencies(trace, range)),
       traces.flat_map(trace => corrected_latencies(trace, range)),
       traces.sum(trace => count_never_sent(trace, range)),
     )
-    and section.summary.sent_early == traces.sum(trace => count_sent_early(trace, range))
-    and section.summary.outside.sent == traces.sum(trace => count_sent_outside(trace, range))
-    and section.summary.outside.never_sent
+    and findings.summary.sent_early == traces.sum(trace => count_sent_early(trace, range))
+    and findings.summary.outside.sent == traces.sum(trace => count_sent_outside(trace, range))
+    and findings.summary.outside.never_sent
       == traces.sum(trace => count_never_sent_outside(trace, range))
-    and every row in section.summary.rows { never_flatters(row) }
+    and every row in findings.summary.rows { never_flatters(row) }
 }
 
-// It keeps each trace's latencies and not the trace, which is several times as large.
+// What's kept of a trace. That's its latencies and not the trace, which is several times as large.
+data Worker {
+  name: Text,  // This is safe to show.
+  latencies: Latencies,
+  findings: Findings,
+}
+
 pub type Report {
   pub readonly percents: List<Percent>,
   pub readonly selection: Selection,
   pub readonly traces: ProofOnly<List<Trace>>,
-  pub readonly names: List<Text>,  // Each trace's name, made safe to show.
-  sections: List<Section>,
-  workers: List<Latencies>,
+  workers: List<Worker>,
   timeline: Timeline?,
 }
-  claim @names.size == @traces.size
-    and @sections.size == @traces.size
-    and @workers.size == @traces.size
-  claim every index, trace in @traces { measures(@workers[index], trace, @selection.range()) }
+  claim @workers.size == @traces.size
   claim every index, trace in @traces {
-    describes(@sections[index], [trace], @selection.range(), @percents)
+    measures(@workers[index].latencies, trace, @selection.range())
+  }
+  claim every index, trace in @traces {
+    describes(@workers[index].findings, [trace], @selection.range(), @percents)
   }
   claim @timeline?.grid == @selection.grid()
   claim if @timeline is some(timeline) { identical(timeline.traces, @traces) }
@@ -83,32 +89,22 @@ pub fn Report.new(
     and result.selection == old selection
 
   timeline = selection.grid().map(grid => Timeline(grid))
-  Report {
-    percents,
-    selection,
-    traces: proof_only([]),
-    names: [],
-    sections: [],
-    workers: [],
-    timeline,
-  }
+  Report { percents, selection, traces: proof_only([]), workers: [], timeline }
 }
 
 pub fn Report.add(edit self, name: Str, trace: Trace) {
   claim identical(@traces, old @traces + [trace])
-  claim @names == old @names + [printf.replace_control_chars(name)]
+  claim @workers.map(worker => worker.name)
+    == (old @workers).map(worker => worker.name) + [printf.replace_control_chars(name)]
   claim @percents == old @percents and @selection == old @selection
 
   latencies = measure(trace, @selection.range())
-  shown_name = printf.replace_control_chars(name)
-  @sections.push(Section {
-    title: "Trace {shown_name}",
+  findings = Findings {
     correction: if trace is :scheduled(_) { :full } else { :not_corrected },
     summary: summarize(latencies, @percents),
-  })
+  }
 
-  @names.push(shown_name)
-  @workers.push(latencies)
+  @workers.push(Worker { name: printf.replace_control_chars(name), latencies, findings })
   if edit @timeline is some(timeline) { timeline.add(trace) }
   @traces = proof_only(@traces + [trace])
 }
@@ -132,32 +128,41 @@ pub fn Report.render(self, unit: Unit) -> Text {
   claim result
     == (
       (if @selection.has_range() { [@selection.heading()] } else { [] })
-        + @outline().map(section => section.render(unit, @selection.has_range()))
-        + @timeline_blocks(@outline(), unit)
+        + @outline(@overall()).map(section => section.render(unit, @selection.has_range()))
+        + @timeline_blocks(@overall(), unit)
         + if @has_never_sent() { [unsent_legend] } else { [] }
     ).join("\n")
 
-  sections = @outline()
+  overall = @overall()
   var blocks = List<Text>()
   if @selection.has_range() { blocks.push(@selection.heading()) }
-  blocks.append(sections.map(section => section.render(unit, @selection.has_range())))
-  blocks.append(@timeline_blocks(sections, unit))
-  if sections.any(section => section.summary.inside.never_sent > 0) { blocks.push(unsent_legend) }
+  blocks.append(@outline(overall).map(section => section.render(unit, @selection.has_range())))
+  blocks.append(@timeline_blocks(overall, unit))
+  if overall.summary.inside.never_sent > 0 { blocks.push(unsent_legend) }
   blocks.join("\n")
 }
 
-fn Report.outline(self) -> List<Section> {
+data Section { title: Text, findings: Findings }
+
+fn Report.outline(self, overall: Findings) -> List<Section> {
+  spec range = @selection.range()
+  proved require describes(overall, @traces, range, @percents)
+
   // The pool comes first if there are several traces, and then each has a section of its own.
   spec first_trace_at = Int(@traces.size > 1)
   claim result.size == first_trace_at + @traces.size
-  claim if @traces.size > 1 { describes(result[0], @traces, @selection.range(), @percents) }
+  claim if @traces.size > 1 { describes(result[0].findings, @traces, range, @percents) }
   claim every index, trace in @traces {
-    describes(result[first_trace_at + index], [trace], @selection.range(), @percents)
+    describes(result[first_trace_at + index].findings, [trace], range, @percents)
   }
 
-  claim result.any(section => section.summary.inside.never_sent > 0) == @has_never_sent()
+  claim result.any(section => section.findings.summary.inside.never_sent > 0) == @has_never_sent()
 
-  if @sections.size > 1 { [@overall()] + @sections } else { @sections }
+  sections =
+    @workers.map(worker => Section { title: "Trace {worker.name}", findings: worker.findings })
+  if sections.size <= 1 { return sections }
+  [Section { title: "All {sections.size.with_noun("trace")}, pooled", findings: overall }]
+    + sections
 }
 
 const unsent_legend = """
@@ -166,28 +171,46 @@ const unsent_legend = """
 
   """
 
-fn Report.overall(self) -> Section {
+// The findings for all the traces together. This sorts every latency, so keep the result.
+fn Report.overall(self) -> Findings {
   claim describes(result, @traces, @selection.range(), @percents)
+  claim (result.summary.inside.never_sent > 0) == @has_never_sent()
+
+  if @workers is [only] { return only.findings }
 
   proof workers_add_up(@workers, @traces, @selection.range())
-  proof uncorrected_sections_add_up(@sections, @traces, @selection.range())
-  as_measured = @sections.filter(section => section.correction is :not_corrected)
-  correction: Correction = if as_measured.is_empty() {
-    :full
-  } else if as_measured.size == @sections.size {
-    :not_corrected
-  } else {
-    :partial(
-      traces: as_measured.size,
-      requests: as_measured.sum(section => section.summary.inside.sent),
-    )
+  proof uncorrected_workers_add_up(@workers, @traces, @selection.range())
+  Findings {
+    correction: pooled_correction(@workers),
+    summary: summarize(pool(@workers), @percents),
   }
+}
 
-  Section {
-    title: "All {@sections.size.with_noun("trace")}, pooled",
-    correction,
-    summary: summarize_overall(@workers, @percents),
-  }
+fn pooled_correction(workers: [Worker]) -> Correction {
+  traces = workers.count(worker => worker.is_as_measured())
+  if traces == 0 { return :full }
+  if traces == workers.size { return :not_corrected }
+  :partial(traces, requests: workers.sum(worker => worker.sent_as_measured()))
+}
+
+fn Worker.is_as_measured(self) -> Bool { @findings.correction is :not_corrected }
+
+fn Worker.sent_as_measured(self) -> Size {
+  if @is_as_measured() { @findings.summary.inside.sent } else { 0 }
+}
+
+// Joins the workers' requests into one set, keeping every request of every worker.
+fn pool(workers: [Worker]) -> Latencies {
+  claim result.raw == workers.flat_map(worker => worker.latencies.raw)
+  claim result.corrected == workers.flat_map(worker => worker.latencies.corrected)
+  claim result.never_sent == workers.sum(worker => worker.latencies.never_sent)
+  claim result.sent_early == workers.sum(worker => worker.latencies.sent_early)
+  claim result.outside.sent == workers.sum(worker => worker.latencies.outside.sent)
+  claim result.outside.never_sent == workers.sum(worker => worker.latencies.outside.never_sent)
+
+  var pooled = Latencies.empty()
+  for worker in workers { pooled.include(worker.latencies) }
+  pooled
 }
 
 fn Section.render(self, unit: Unit, has_range: Bool) -> Text {
@@ -207,30 +230,30 @@ fn lay_out(title: Str, notes: [Text], figures: Str) -> Text {
 }
 
 fn Section.notes(self, has_range: Bool) -> List<Text> {
-  claim result.size == 2 + Int(@summary.sent_early > 0) + Int(has_range)
+  claim result.size == 2 + Int(@findings.summary.sent_early > 0) + Int(has_range)
 
   // Requests that were never sent are always counted.
-  claim if @summary.inside.never_sent > 0 {
+  claim if @findings.summary.inside.never_sent > 0 {
     result[0].ends_with(
-      ", {@summary.inside.never_sent.text().with_commas()} scheduled but never sent."
+      ", {@findings.summary.inside.never_sent.text().with_commas()} scheduled but never sent."
     )
   }
 
-  claim if has_range and @summary.outside.never_sent > 0 {
+  claim if has_range and @findings.summary.outside.never_sent > 0 {
     result[result.size - 1].ends_with(
-      ", {@summary.outside.never_sent.text().with_commas()} scheduled but never sent."
+      ", {@findings.summary.outside.never_sent.text().with_commas()} scheduled but never sent."
     )
   }
 
-  claim result[1].starts_with(match @correction {
+  claim result[1].starts_with(match @findings.correction {
     :full => "Corrected:"
     :partial(_, _) => "Partly corrected:"
     :not_corrected => "Not corrected:"
   })
 
-  var notes: List<Text> = [@inside_note(), @correction.describe()]
-  notes.append(@early_notes())
-  if has_range { notes.push(@outside_note()) }
+  var notes: List<Text> = [@findings.inside_note(), @findings.correction.describe()]
+  notes.append(@findings.early_notes())
+  if has_range { notes.push(@findings.outside_note()) }
   notes
 }
 
@@ -240,7 +263,7 @@ spec fn tells_of_early(note: Str, count: Int) -> Bool {
     and note.ends_with(": {requests.with_noun("request")}.")
 }
 
-fn Section.early_notes(self) -> List<Text> {
+fn Findings.early_notes(self) -> List<Text> {
   claim result.size == Int(@summary.sent_early > 0)
   claim every note in result { tells_of_early(note, @summary.sent_early) }
 
@@ -248,11 +271,11 @@ fn Section.early_notes(self) -> List<Text> {
   ["Sent early, and so measured from the send: {@summary.sent_early.with_noun("request")}."]
 }
 
-fn Section.inside_note(self) -> Text { @describe_counts(@summary.inside) }
+fn Findings.inside_note(self) -> Text { @describe_counts(@summary.inside) }
 
-fn Section.outside_note(self) -> Text { "Outside the range: {@describe_counts(@summary.outside)}" }
+fn Findings.outside_note(self) -> Text { "Outside the range: {@describe_counts(@summary.outside)}" }
 
-fn Section.describe_counts(self, counts: Counts) -> Text {
+fn Findings.describe_counts(self, counts: Counts) -> Text {
   sent = "{counts.sent.with_noun("request")} sent"
   if @correction is :not_corrected { return "{sent}." }
   "{sent}, {counts.never_sent.text().with_commas()} scheduled but never sent."
@@ -293,11 +316,11 @@ fn missing_figure(unfinished: Count) -> Text {
 
 fn Section.columns(self) -> List<Column> {
   claim result.has(:raw)
-  claim result.has(:corrected) == (@correction is not :not_corrected)
-  claim result.has(:with_unsent) == (@summary.inside.never_sent > 0)
+  claim result.has(:corrected) == (@findings.correction is not :not_corrected)
+  claim result.has(:with_unsent) == (@findings.summary.inside.never_sent > 0)
 
-  if @correction is :not_corrected { return [:raw] }
-  if @summary.inside.never_sent == 0 {
+  if @findings.correction is :not_corrected { return [:raw] }
+  if @findings.summary.inside.never_sent == 0 {
     [:raw, :corrected]
   } else {
     [:raw, :corrected, :with_unsent]
@@ -308,29 +331,28 @@ fn Section.table(self, unit: Unit) -> Text {
   columns = @columns()
   headings = columns.map(column => "{column.heading} ({unit.name})")
   var lines: List<List<Text>> = [["percentile"] + headings]
-  for row in @summary.rows {
-    cells = columns.map(column => column.cell(row, @summary.inside.never_sent, unit))
+  for row in @findings.summary.rows {
+    cells = columns.map(column => column.cell(row, @findings.summary.inside.never_sent, unit))
     lines.push([label(row.percent)] + cells)
   }
 
   unicode.format_table(lines, [:left, :right, :right, :right])
 }
 
-// The timeline's section, if there is one. The first of `sections` is about the same requests.
-fn Report.timeline_blocks(self, sections: [Section], unit: Unit) -> List<Text> {
+// The timeline's section, if there is one.
+fn Report.timeline_blocks(self, overall: Findings, unit: Unit) -> List<Text> {
   claim result.size == Int(@selection.window_length is not none)
 
   length = @selection.window_length else return []
-  first = sections[0]
-  var notes: List<Text> = [first.correction.describe()]
-  if first.summary.inside.never_sent > 0 {
+  var notes: List<Text> = [overall.correction.describe()]
+  if overall.summary.inside.never_sent > 0 {
     notes.push("Never-sent requests count as never finishing.")
   }
 
   layout = TimelineLayout {
     from_unit: length.unit,
     unit,
-    has_schedule: first.correction is not :not_corrected,
+    has_schedule: overall.correction is not :not_corrected,
   }
 
   [lay_out("Timeline, every {length}", notes, layout.table(@timeline_rows(), @percents))]

@@ -1,5 +1,5 @@
-// The figures of a report: the percentiles of each worker, and of all their requests together.
-import ./latencies { Counts, Latencies, pool }
+// The counts and percentiles of some requests, whether they're one worker's or several pooled.
+import ./latencies { Counts, Latencies }
 import ./percentiles { Distribution, Percent, is_percentile }
 import ./units { Count, Nanos }
 
@@ -67,21 +67,4 @@ pub fn summarize(latencies: Latencies, percents: [Percent]) -> Summary {
     sent_early: latencies.sent_early,
     rows,
   }
-}
-
-pub fn summarize_overall(workers: [Latencies], percents: [Percent]) -> Summary {
-  // The overall percentiles are those of all the workers' individual requests.
-  claim summarizes(
-    result,
-    percents,
-    workers.flat_map(worker => worker.raw),
-    workers.flat_map(worker => worker.corrected),
-    workers.sum(worker => worker.never_sent),
-  )
-  claim result.sent_early == workers.sum(worker => worker.sent_early)
-  claim result.outside.sent == workers.sum(worker => worker.outside.sent)
-  claim result.outside.never_sent == workers.sum(worker => worker.outside.never_sent)
-  claim every row in result.rows { never_flatters(row) }
-
-  summarize(pool(workers), percents)
 }

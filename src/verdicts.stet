@@ -8,7 +8,7 @@ pub fn Verdict.passes(self) -> Bool { @limit.allows(@figure) }
 
 pub type Judgment {
   pub readonly verdicts: List<Verdict>,
-  pooled: Section,
+  overall: Findings,
   idle_names: List<Text>,  // The traces with no request in the range, sent or never sent.
 }
 
@@ -31,7 +31,7 @@ pub fn Report.judge(self, limits: [Limit]) -> Judgment {
   spec raw = @traces.flat_map(trace => raw_latencies(trace, range))
   spec corrected = @traces.flat_map(trace => corrected_latencies(trace, range))
   spec never_sent = @traces.sum(trace => count_never_sent(trace, range))
-  claim describes(result.pooled, @traces, range, @percents)
+  claim describes(result.overall, @traces, range, @percents)
   claim result.passes() == every limit in limits { meets(@traces, range, limit) }
 
   // Each limit has a verdict, in order, with the figure that a timeline's row would have.
@@ -51,11 +51,11 @@ pub fn Report.judge(self, limits: [Limit]) -> Judgment {
   spec sent_early = @traces.sum(trace => count_sent_early(trace, range))
   claim if sent_early > 0 { result.notes().any(note => tells_of_early(note, sent_early)) }
   claim every index, trace in @traces {
-    if is_idle(trace, range) { result.notes().has(idle_note(@names[index])) }
+    if is_idle(trace, range) { result.notes().has(idle_note(@workers[index].name)) }
   }
 
-  pooled = if @sections.size == 1 { @sections[0] } else { @overall() }
-  rows = pooled.summary.rows
+  overall = @overall()
+  rows = overall.summary.rows
   prove every index, limit in limits {
     limit.allows(rows[index].with_unsent) == limit.is_met(corrected, never_sent)
       and limit.allows(rows[index].raw) == limit.is_met(raw, 0)
@@ -69,17 +69,17 @@ pub fn Report.judge(self, limits: [Limit]) -> Judgment {
     figure: rows[index].with_unsent,
   })
 
-  Judgment { verdicts, pooled, idle_names: @idle_names() }
+  Judgment { verdicts, overall, idle_names: @idle_names() }
 }
 
 fn Report.idle_names(self) -> List<Text> {
   claim every index, trace in @traces {
-    if is_idle(trace, @selection.range()) { result.has(@names[index]) }
+    if is_idle(trace, @selection.range()) { result.has(@workers[index].name) }
   }
 
   var names = List<Text>()
-  for index, section in @sections {
-    if section.summary.inside.is_empty() { names.push(@names[index]) }
+  for worker in @workers {
+    if worker.findings.summary.inside.is_empty() { names.push(worker.name) }
   }
 
   names
@@ -95,7 +95,7 @@ pub fn Judgment.render(self, unit: Unit) -> Text {
 
 fn Judgment.line(self, verdict: Verdict, unit: Unit) -> Text {
   claim result.starts_with(if verdict.passes() { "PASS " } else { "FAIL " })
-  claim result.ends_with(match @pooled.correction {
+  claim result.ends_with(match @overall.correction {
     :full => "(corrected)\n"
     :partial(_, _) => "(partly corrected)\n"
     :not_corrected => "(not corrected)\n"
@@ -103,8 +103,8 @@ fn Judgment.line(self, verdict: Verdict, unit: Unit) -> Text {
 
   outcome = if verdict.passes() { "PASS" } else { "FAIL" }
   figure = verdict.figure.map(time => "{unit.show(time)} {unit.name}")
-    else missing_figure(@pooled.summary.inside.never_sent)
-  correction = match @pooled.correction {
+    else missing_figure(@overall.summary.inside.never_sent)
+  correction = match @overall.correction {
     :full => "corrected"
     :partial(_, _) => "partly corrected"
     :not_corrected => "not corrected"
@@ -117,13 +117,13 @@ fn Judgment.line(self, verdict: Verdict, unit: Unit) -> Text {
 // they always go with the lines.
 pub fn Judgment.notes(self) -> List<Text> {
   claim every note in @never_sent_notes() { result.has(note) }
-  claim if @pooled.summary.sent_early > 0 {
-    result.any(note => tells_of_early(note, @pooled.summary.sent_early))
+  claim if @overall.summary.sent_early > 0 {
+    result.any(note => tells_of_early(note, @overall.summary.sent_early))
   }
 
   claim every name in @idle_names { result.has(idle_note(name)) }
 
-  @never_sent_notes() + @pooled.early_notes() + @idle_names.map(name => idle_note(name))
+  @never_sent_notes() + @overall.early_notes() + @idle_names.map(name => idle_note(name))
 }
 
 fn idle_note(name: Str) -> Text {
@@ -133,8 +133,8 @@ fn idle_note(name: Str) -> Text {
 }
 
 fn Judgment.never_sent_notes(self) -> List<Text> {
-  spec inside = @pooled.summary.inside.never_sent
-  spec elsewhere = @pooled.summary.outside.never_sent
+  spec inside = @overall.summary.inside.never_sent
+  spec elsewhere = @overall.summary.outside.never_sent
   claim result.size == Int(inside > 0) + Int(elsewhere > 0)
   claim if inside > 0 {
     result[0].ends_with(", {inside.text().with_commas()} scheduled but never sent.")
@@ -147,7 +147,7 @@ fn Judgment.never_sent_notes(self) -> List<Text> {
   }
 
   var notes = List<Text>()
-  if @pooled.summary.inside.never_sent > 0 { notes.push(@pooled.inside_note()) }
-  if @pooled.summary.outside.never_sent > 0 { notes.push(@pooled.outside_note()) }
+  if @overall.summary.inside.never_sent > 0 { notes.push(@overall.inside_note()) }
+  if @overall.summary.outside.never_sent > 0 { notes.push(@overall.outside_note()) }
   notes
 }

@@ -1,21 +1,21 @@
-// What holds of each trace and its own section also holds of their totals, by induction. The
+// What holds of each trace and its own findings also holds of their totals, by induction. The
 // timeline's rows agree with those totals.
 part of report
 
-proof fn workers_add_up(workers: [Latencies], traces: [Trace], range: Range) {
+proof fn workers_add_up(workers: [Worker], traces: [Trace], range: Range) {
   require workers.size == traces.size
-  require every index, trace in traces { measures(workers[index], trace, range) }
-  claim workers.flat_map(worker => worker.raw)
+  require every index, trace in traces { measures(workers[index].latencies, trace, range) }
+  claim workers.flat_map(worker => worker.latencies.raw)
     == traces.flat_map(trace => raw_latencies(trace, range))
-  claim workers.flat_map(worker => worker.corrected)
+  claim workers.flat_map(worker => worker.latencies.corrected)
     == traces.flat_map(trace => corrected_latencies(trace, range))
-  claim workers.sum(worker => worker.never_sent)
+  claim workers.sum(worker => worker.latencies.never_sent)
     == traces.sum(trace => count_never_sent(trace, range))
-  claim workers.sum(worker => worker.sent_early)
+  claim workers.sum(worker => worker.latencies.sent_early)
     == traces.sum(trace => count_sent_early(trace, range))
-  claim workers.sum(worker => worker.outside.sent)
+  claim workers.sum(worker => worker.latencies.outside.sent)
     == traces.sum(trace => count_sent_outside(trace, range))
-  claim workers.sum(worker => worker.outside.never_sent)
+  claim workers.sum(worker => worker.latencies.outside.never_sent)
     == traces.sum(trace => count_never_sent_outside(trace, range))
 
   if traces.size > 0 {
@@ -23,44 +23,43 @@ proof fn workers_add_up(workers: [Latencies], traces: [Trace], range: Range) {
   }
 }
 
-proof fn uncorrected_sections_add_up(sections: [Section], traces: [Trace], range: Range) {
-  require sections.size == traces.size
+proof fn uncorrected_workers_add_up(workers: [Worker], traces: [Trace], range: Range) {
+  require workers.size == traces.size
   require every index, trace in traces {
-    (sections[index].correction is :not_corrected) == (trace.schedule() is none)
-      and sections[index].summary.inside.sent == samples_in(trace, range).size
+    workers[index].is_as_measured() == (trace.schedule() is none)
+      and workers[index].findings.summary.inside.sent == samples_in(trace, range).size
   }
 
-  spec as_measured = sections.filter(section => section.correction is :not_corrected)
   spec unscheduled = traces.filter(trace => trace.schedule() is none)
   claim if unscheduled.size == traces.size {
     traces.sum(trace => count_never_sent(trace, range)) == 0
       and traces.sum(trace => count_never_sent_outside(trace, range)) == 0
   }
 
-  claim as_measured.size == unscheduled.size
-  claim as_measured.sum(section => section.summary.inside.sent)
+  claim workers.count(worker => worker.is_as_measured()) == unscheduled.size
+  claim workers.sum(worker => worker.sent_as_measured())
     == unscheduled.sum(trace => samples_in(trace, range).size)
 
   if traces.size > 0 {
-    uncorrected_sections_add_up(sections[..traces.size - 1], traces[..traces.size - 1], range)
+    uncorrected_workers_add_up(workers[..traces.size - 1], traces[..traces.size - 1], range)
   }
 }
 
-// A timeline's row has the counts and figures of a section on just that part of the range.
-pub proof fn row_matches_its_own_section(
+// A timeline's row has the counts and figures of a report on just that part of the range.
+pub proof fn row_matches_its_own_report(
   row: TimelineRow,
-  section: Section,
+  findings: Findings,
   traces: [Trace],
   percents: [Percent],
 ) {
-  require is_row_of(row, traces, percents), describes(section, traces, row.range, percents)
-  claim row.counts.sent == section.summary.inside.sent
-    and row.counts.never_sent == section.summary.inside.never_sent
-  claim row.figures == section.summary.rows.map(each => each.with_unsent)
+  require is_row_of(row, traces, percents), describes(findings, traces, row.range, percents)
+  claim row.counts.sent == findings.summary.inside.sent
+    and row.counts.never_sent == findings.summary.inside.never_sent
+  claim row.figures == findings.summary.rows.map(each => each.with_unsent)
 
   spec corrected = traces.flat_map(trace => corrected_latencies(trace, row.range))
   latencies_come_in_pairs(traces, row.range)
-  prove every index, each in section.summary.rows { row.figures[index] == each.with_unsent } by {
+  prove every index, each in findings.summary.rows { row.figures[index] == each.with_unsent } by {
     percentile_is_unique(
       row.figures[index],
       each.with_unsent,
