@@ -5,9 +5,10 @@ import system
 import unix { Stderr }
 import ./kept_open { KeptOpen }
 import ./limit { Limit }
+import ./load_test { LoadTest }
 import ./parser { Parser, Problem }
 import ./percentiles { Percent }
-import ./report { Report, meets }
+import ./report { judge, meets, render_report }
 import ./selection { Selection, WindowLength, is_in_order }
 import ./timeline { max_rows }
 import ./trace { Trace }
@@ -136,8 +137,8 @@ fn identify(file: io.File) -> Identity {
   identity_of(file.stat() catch error { fail Failure.read_failed(error.unquoted()) })
 }
 
-fn read_report(files: [cli.File], percents: [Percent], selection: Selection) -> Report {
-  // Each file is read once, in order, and the report has just the traces that were read.
+fn read_load_test(files: [cli.File], percents: [Percent], selection: Selection) -> LoadTest {
+  // Each file is read once, in order, and the result has just the traces that were read.
   claim before read_trace(file, _, _) {
     read_trace.calls.size < files.size and identical(file, files[read_trace.calls.size])
   }
@@ -157,21 +158,21 @@ fn read_report(files: [cli.File], percents: [Percent], selection: Selection) -> 
     result.percents == percents and result.selection == selection
   }
 
-  var report = Report(percents, selection), seen = SeenFiles {}, kept = KeptOpen()
+  var load_test = LoadTest(percents, selection), seen = SeenFiles {}, kept = KeptOpen()
   for index, file in files {
-    invariant read_trace.calls.size == index and has_traces_read(report)
+    invariant read_trace.calls.size == index and has_traces_read(load_test)
     invariant identify.calls.size == index and seen.names.size == index
     invariant every at, call in identify.calls { call.result == seen.names.keys()[at] }
 
-    report.add(file.text(), read_trace(file, edit seen, edit kept))
+    load_test.add(file.text(), read_trace(file, edit seen, edit kept))
   }
 
-  report
+  load_test
 }
 
-spec fn has_traces_read(report: Report) -> Bool {
-  report.traces.size == read_trace.calls.size and every index, call in read_trace.calls {
-    call.result is some(trace) and identical(trace, report.traces[index])
+spec fn has_traces_read(load_test: LoadTest) -> Bool {
+  load_test.traces.size == read_trace.calls.size and every index, call in read_trace.calls {
+    call.result is some(trace) and identical(trace, load_test.traces[index])
   }
 }
 
@@ -187,51 +188,51 @@ fn Options.selection(self) -> Selection {
 // Returns whether the run met every limit, which it does if there are none.
 fn run(options: Options) -> Bool {
   // Nothing is printed until every trace has been read.
-  claim before io.with_stdout(_) { read_report returned _ }
+  claim before io.with_stdout(_) { read_load_test returned _ }
   claim never uses Stdout except [io.with_stdout]
-  claim read_report.calls.size <= 1
+  claim read_load_test.calls.size <= 1
 
   // What's printed is the report or the verdicts on the files that were named, and nothing else.
   claim if succeeds {
-    any read_report(files, percents, selection) returned report {
+    any read_load_test(files, percents, selection) returned load_test {
       identical(files, options.traces)
         and percents == options.chosen_percents()
         and selection == options.selection()
         and if options.limits.is_empty() {
-          io.printed() == report.render(options.unit)
+          io.printed() == render_report(load_test, options.unit)
         } else {
-          io.printed() == report.judge(options.limits).render(options.unit)
+          io.printed() == judge(load_test, options.limits).render(options.unit)
         }
     }
   }
 
   claim if succeeds {
-    last read_report returned report
+    last read_load_test returned load_test
       and result == every limit in options.limits {
-        meets(report.traces, options.selection().range(), limit)
+        meets(load_test.traces, options.selection().range(), limit)
       }
   }
 
   // Verdicts never go without their notes.
   claim if succeeds and not options.limits.is_empty() {
-    last read_report returned report
-      and every note in report.judge(options.limits).notes() { print_note(note) returned _ }
+    last read_load_test returned load_test
+      and every note in judge(load_test, options.limits).notes() { print_note(note) returned _ }
   }
 
   refuse_repeats(options.traces)
-  report = read_report(options.traces, options.chosen_percents(), options.selection())
-  if report.has_too_many_rows() {
+  load_test = read_load_test(options.traces, options.chosen_percents(), options.selection())
+  if load_test.has_too_many_rows() {
     fail Failure.too_many_rows(
       "--every is too short: the timeline would have more than {max_rows.with_commas()} rows"
     )
   }
 
   if options.limits.is_empty() {
-    print_figures(report.render(options.unit))
+    print_figures(render_report(load_test, options.unit))
     return true
   }
 
-  judgment = report.judge(options.limits)
+  judgment = judge(load_test, options.limits)
   print_figures(judgment.render(options.unit))
   for note in judgment.notes() { print_note(note) }
   judgment.passes()

@@ -1,169 +1,18 @@
 // Lays out the report: a section for all the requests pooled, one for each trace, and any timeline.
-part verdicts, proofs/report
+part verdicts
 
-import printf
 import unicode
 import ./latencies {
-  Counts, Latencies, corrected_latencies, count_never_sent, count_never_sent_outside,
-  count_sent_early, count_sent_outside, measure, measures, raw_latencies, samples_in,
+  Counts, corrected_latencies, count_never_sent, count_sent_early, raw_latencies, samples_in,
 }
 import ./limit { Limit, percentile_decides }
-import ./percentiles { Percent, is_percentile, percentile_is_unique }
-import ./range { Grid, Place, Range }
-import ./selection { Selection }
-import ./summary { Row, Summary, never_flatters, summarize, summarizes }
-import ./timeline { Timeline, TimelineRow, fits, is_row_of, places_of }
+import ./load_test { Correction, Findings, LoadTest, describes }
+import ./percentiles { Percent, is_percentile }
+import ./range { Range }
+import ./summary { Row }
+import ./timeline { TimelineRow }
 import ./trace { Trace }
 import ./units { Count, Nanos, Unit }
-
-// How many of some traces had a schedule to be corrected against.
-type Correction = full | partial(traces: Int, requests: Int) | not_corrected
-
-// What one trace shows, or several pooled.
-type Findings { correction: Correction, summary: Summary }
-  // Without a schedule, never-sent requests aren't shown, so there mustn't be any.
-  claim if @correction is :not_corrected {
-    @summary.inside.never_sent == 0 and @summary.outside.never_sent == 0
-  }
-
-// Whether `correction` is the truth about which of `traces` declared a schedule.
-spec fn is_correction_of(correction: Correction, traces: [Trace], range: Range) -> Bool {
-  unscheduled = traces.filter(trace => trace.schedule() is none)
-  match correction {
-    :full => unscheduled.size == 0
-    :not_corrected => unscheduled.size == traces.size
-    :partial(count, requests) => 0 < unscheduled.size < traces.size
-      and count == unscheduled.size
-      and requests == unscheduled.sum(trace => samples_in(trace, range).size)
-  }
-}
-
-// Whether `findings` are about the requests of `traces` in `range`, and count each of the rest
-// once.
-spec fn describes(findings: Findings, traces: [Trace], range: Range, percents: [Percent]) -> Bool {
-  is_correction_of(findings.correction, traces, range)
-    and summarizes(
-      findings.summary,
-      percents,
-      traces.flat_map(trace => raw_latencies(trace, range)),
-      traces.flat_map(trace => corrected_latencies(trace, range)),
-      traces.sum(trace => count_never_sent(trace, range)),
-    )
-    and findings.summary.sent_early == traces.sum(trace => count_sent_early(trace, range))
-    and findings.summary.outside.sent == traces.sum(trace => count_sent_outside(trace, range))
-    and findings.summary.outside.never_sent
-      == traces.sum(trace => count_never_sent_outside(trace, range))
-    and every row in findings.summary.rows { never_flatters(row) }
-}
-
-// What's kept of a trace. That's its latencies and not the trace, which is several times as large.
-data Worker {
-  name: Text,  // This is safe to show.
-  latencies: Latencies,
-  findings: Findings,
-}
-
-pub type Report {
-  pub readonly percents: List<Percent>,
-  pub readonly selection: Selection,
-  pub readonly traces: ProofOnly<List<Trace>>,
-  workers: List<Worker>,
-  timeline: Timeline?,
-}
-  claim @workers.size == @traces.size
-  claim every index, trace in @traces {
-    measures(@workers[index].latencies, trace, @selection.range())
-  }
-  claim every index, trace in @traces {
-    describes(@workers[index].findings, [trace], @selection.range(), @percents)
-  }
-  claim @timeline?.grid == @selection.grid()
-  claim if @timeline is some(timeline) { identical(timeline.traces, @traces) }
-
-pub fn Report.new(
-  take percents: List<Percent>,
-  take selection: Selection = Selection {},
-) -> Report {
-  claim result.traces == []
-    and result.percents == old percents
-    and result.selection == old selection
-
-  timeline = selection.grid().map(grid => Timeline(grid))
-  Report { percents, selection, traces: proof_only([]), workers: [], timeline }
-}
-
-pub fn Report.add(edit self, name: Str, trace: Trace) {
-  claim identical(@traces, old @traces + [trace])
-  claim @workers.map(worker => worker.name)
-    == (old @workers).map(worker => worker.name) + [printf.replace_control_chars(name)]
-  claim @percents == old @percents and @selection == old @selection
-
-  latencies = measure(trace, @selection.range())
-  findings = Findings {
-    correction: if trace is :scheduled(_) { :full } else { :not_corrected },
-    summary: summarize(latencies, @percents),
-  }
-
-  @workers.push(Worker { name: printf.replace_control_chars(name), latencies, findings })
-  if edit @timeline is some(timeline) { timeline.add(trace) }
-  @traces = proof_only(@traces + [trace])
-}
-
-pub fn Report.has_too_many_rows(self) -> Bool {
-  claim result
-    == (@selection.grid() is some(grid) and any trace in @traces { not fits(trace, grid, 10_000) })
-
-  @timeline is some(timeline) and timeline.is_too_long
-}
-
-spec fn Report.has_never_sent(self) -> Bool {
-  @traces.any(trace => count_never_sent(trace, @selection.range()) > 0)
-}
-
-pub fn Report.render(self, unit: Unit) -> Text {
-  require not @has_too_many_rows()
-
-  // The text is any range, those sections in order, any timeline, and then the legend if any
-  // request in the range was never sent.
-  claim result
-    == (
-      (if @selection.has_range() { [@selection.heading()] } else { [] })
-        + @outline(@overall()).map(section => section.render(unit, @selection.has_range()))
-        + @timeline_blocks(@overall(), unit)
-        + if @has_never_sent() { [unsent_legend] } else { [] }
-    ).join("\n")
-
-  overall = @overall()
-  var blocks = List<Text>()
-  if @selection.has_range() { blocks.push(@selection.heading()) }
-  blocks.append(@outline(overall).map(section => section.render(unit, @selection.has_range())))
-  blocks.append(@timeline_blocks(overall, unit))
-  if overall.summary.inside.never_sent > 0 { blocks.push(unsent_legend) }
-  blocks.join("\n")
-}
-
-data Section { title: Text, findings: Findings }
-
-fn Report.outline(self, overall: Findings) -> List<Section> {
-  spec range = @selection.range()
-  proved require describes(overall, @traces, range, @percents)
-
-  // The pool comes first if there are several traces, and then each has a section of its own.
-  spec first_trace_at = Int(@traces.size > 1)
-  claim result.size == first_trace_at + @traces.size
-  claim if @traces.size > 1 { describes(result[0].findings, @traces, range, @percents) }
-  claim every index, trace in @traces {
-    describes(result[first_trace_at + index].findings, [trace], range, @percents)
-  }
-
-  claim result.any(section => section.findings.summary.inside.never_sent > 0) == @has_never_sent()
-
-  sections =
-    @workers.map(worker => Section { title: "Trace {worker.name}", findings: worker.findings })
-  if sections.size <= 1 { return sections }
-  [Section { title: "All {sections.size.with_noun("trace")}, pooled", findings: overall }]
-    + sections
-}
 
 const unsent_legend = """
   A request that was never sent has no latency, so "raw" and "corrected" leave it out, and may
@@ -171,46 +20,58 @@ const unsent_legend = """
 
   """
 
-// The findings for all the traces together. This sorts every latency, so keep the result.
-fn Report.overall(self) -> Findings {
-  claim describes(result, @traces, @selection.range(), @percents)
-  claim (result.summary.inside.never_sent > 0) == @has_never_sent()
+pub fn render_report(load_test: LoadTest, unit: Unit) -> Text {
+  require not load_test.has_too_many_rows()
 
-  if @workers is [only] { return only.findings }
+  // The text is any range, the outline's sections in order, any timeline, and then the legend if
+  // any request in the range was never sent.
+  claim result
+    == (
+      (if load_test.selection.has_range() { [load_test.selection.heading()] } else { [] })
+        + outline(load_test, load_test.overall())
+          .map(section => section.render(unit, load_test.selection.has_range()))
+        + timeline_blocks(load_test, load_test.overall(), unit)
+        + if load_test.has_never_sent() { [unsent_legend] } else { [] }
+    ).join("\n")
 
-  proof workers_add_up(@workers, @traces, @selection.range())
-  proof uncorrected_workers_add_up(@workers, @traces, @selection.range())
-  Findings {
-    correction: pooled_correction(@workers),
-    summary: summarize(pool(@workers), @percents),
+  overall = load_test.overall()
+  has_range = load_test.selection.has_range()
+  var blocks = List<Text>()
+  if has_range { blocks.push(load_test.selection.heading()) }
+  blocks.append(outline(load_test, overall).map(section => section.render(unit, has_range)))
+  blocks.append(timeline_blocks(load_test, overall, unit))
+  if overall.summary.inside.never_sent > 0 { blocks.push(unsent_legend) }
+  blocks.join("\n")
+}
+
+data Section { title: Text, findings: Findings }
+
+fn outline(load_test: LoadTest, overall: Findings) -> List<Section> {
+  spec range = load_test.selection.range()
+  proved require describes(overall, load_test.traces, range, load_test.percents)
+
+  // The pool comes first if there are several traces, and then each has a section of its own.
+  spec first_trace_at = Int(load_test.traces.size > 1)
+  claim result.size == first_trace_at + load_test.traces.size
+  claim if load_test.traces.size > 1 {
+    describes(result[0].findings, load_test.traces, range, load_test.percents)
   }
-}
 
-fn pooled_correction(workers: [Worker]) -> Correction {
-  traces = workers.count(worker => worker.is_as_measured())
-  if traces == 0 { return :full }
-  if traces == workers.size { return :not_corrected }
-  :partial(traces, requests: workers.sum(worker => worker.sent_as_measured()))
-}
+  claim every index, trace in load_test.traces {
+    describes(result[first_trace_at + index].findings, [trace], range, load_test.percents)
+  }
 
-fn Worker.is_as_measured(self) -> Bool { @findings.correction is :not_corrected }
+  claim result.any(section => section.findings.summary.inside.never_sent > 0)
+    == load_test.has_never_sent()
 
-fn Worker.sent_as_measured(self) -> Size {
-  if @is_as_measured() { @findings.summary.inside.sent } else { 0 }
-}
+  sections = load_test.workers.map(worker => Section {
+    title: "Trace {worker.name}",
+    findings: worker.findings,
+  })
 
-// Joins the workers' requests into one set, keeping every request of every worker.
-fn pool(workers: [Worker]) -> Latencies {
-  claim result.raw == workers.flat_map(worker => worker.latencies.raw)
-  claim result.corrected == workers.flat_map(worker => worker.latencies.corrected)
-  claim result.never_sent == workers.sum(worker => worker.latencies.never_sent)
-  claim result.sent_early == workers.sum(worker => worker.latencies.sent_early)
-  claim result.outside.sent == workers.sum(worker => worker.latencies.outside.sent)
-  claim result.outside.never_sent == workers.sum(worker => worker.latencies.outside.never_sent)
-
-  var pooled = Latencies.empty()
-  for worker in workers { pooled.include(worker.latencies) }
-  pooled
+  if sections.size <= 1 { return sections }
+  [Section { title: "All {sections.size.with_noun("trace")}, pooled", findings: overall }]
+    + sections
 }
 
 fn Section.render(self, unit: Unit, has_range: Bool) -> Text {
@@ -251,9 +112,9 @@ fn Section.notes(self, has_range: Bool) -> List<Text> {
     :not_corrected => "Not corrected:"
   })
 
-  var notes: List<Text> = [@findings.inside_note(), @findings.correction.describe()]
-  notes.append(@findings.early_notes())
-  if has_range { notes.push(@findings.outside_note()) }
+  var notes: List<Text> = [inside_note(@findings), correction_note(@findings.correction)]
+  notes.append(early_notes(@findings.summary.sent_early))
+  if has_range { notes.push(outside_note(@findings)) }
   notes
 }
 
@@ -263,26 +124,30 @@ spec fn tells_of_early(note: Str, count: Int) -> Bool {
     and note.ends_with(": {requests.with_noun("request")}.")
 }
 
-fn Findings.early_notes(self) -> List<Text> {
-  claim result.size == Int(@summary.sent_early > 0)
-  claim every note in result { tells_of_early(note, @summary.sent_early) }
+fn early_notes(sent_early: Size) -> List<Text> {
+  claim result.size == Int(sent_early > 0)
+  claim every note in result { tells_of_early(note, sent_early) }
 
-  if @summary.sent_early == 0 { return [] }
-  ["Sent early, and so measured from the send: {@summary.sent_early.with_noun("request")}."]
+  if sent_early == 0 { return [] }
+  ["Sent early, and so measured from the send: {sent_early.with_noun("request")}."]
 }
 
-fn Findings.inside_note(self) -> Text { @describe_counts(@summary.inside) }
+fn inside_note(findings: Findings) -> Text {
+  describe_counts(findings.summary.inside, findings.correction)
+}
 
-fn Findings.outside_note(self) -> Text { "Outside the range: {@describe_counts(@summary.outside)}" }
+fn outside_note(findings: Findings) -> Text {
+  "Outside the range: {describe_counts(findings.summary.outside, findings.correction)}"
+}
 
-fn Findings.describe_counts(self, counts: Counts) -> Text {
+fn describe_counts(counts: Counts, correction: Correction) -> Text {
   sent = "{counts.sent.with_noun("request")} sent"
-  if @correction is :not_corrected { return "{sent}." }
+  if correction is :not_corrected { return "{sent}." }
   "{sent}, {counts.never_sent.text().with_commas()} scheduled but never sent."
 }
 
-fn Correction.describe(self) -> Text {
-  match self {
+fn correction_note(correction: Correction) -> Text {
+  match correction {
     :full => "Corrected: latencies run from when each request was due."
     :not_corrected => "Not corrected: no schedule was declared, so latencies stay as measured."
     :partial(traces, requests) => "Partly corrected: no schedule was declared for "
@@ -340,11 +205,11 @@ fn Section.table(self, unit: Unit) -> Text {
 }
 
 // The timeline's section, if there is one.
-fn Report.timeline_blocks(self, overall: Findings, unit: Unit) -> List<Text> {
-  claim result.size == Int(@selection.window_length is not none)
+fn timeline_blocks(load_test: LoadTest, overall: Findings, unit: Unit) -> List<Text> {
+  claim result.size == Int(load_test.selection.window_length is not none)
 
-  length = @selection.window_length else return []
-  var notes: List<Text> = [overall.correction.describe()]
+  length = load_test.selection.window_length else return []
+  var notes: List<Text> = [correction_note(overall.correction)]
   if overall.summary.inside.never_sent > 0 {
     notes.push("Never-sent requests count as never finishing.")
   }
@@ -355,29 +220,13 @@ fn Report.timeline_blocks(self, overall: Findings, unit: Unit) -> List<Text> {
     has_schedule: overall.correction is not :not_corrected,
   }
 
-  [lay_out("Timeline, every {length}", notes, layout.table(@timeline_rows(), @percents))]
-}
-
-fn Report.timeline_rows(self) -> List<TimelineRow> {
-  claim every row in result { is_row_of(row, @traces, @percents) }
-
-  // The rows are the windows in order, through the last that holds a request.
-  claim if @selection.grid() is some(grid) {
-    (every index, row in result { grid.has_window(index, row.range) })
-      and (result.size == 0 or any trace in @traces { not fits(trace, grid, result.size - 1) })
-  }
-
-  // Each request in the range, sent or not, is in exactly one row, and each of the rest is in none.
-  claim @selection.window_length is none or every trace in @traces {
-    every place in places_of(trace) {
-      result.count(row => row.range.has(place)) == Int(@selection.range().has(place))
-    }
-  }
-
-  timeline = @timeline else return []
-  rows = timeline.rows(@percents)
-  proof requests_have_one_row(rows, timeline.grid, @traces)
-  rows
+  [
+    lay_out(
+      "Timeline, every {length}",
+      notes,
+      layout.table(load_test.timeline_rows(), load_test.percents),
+    ),
+  ]
 }
 
 data TimelineLayout { from_unit: Unit, unit: Unit, has_schedule: Bool }

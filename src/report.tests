@@ -1,45 +1,13 @@
+import ./selection { Selection }
 import ./test_traces { scheduled, unscheduled }
 import ./units { TypedTime }
 
 const closed_loop = unscheduled([(0, 7)])
 
 fn report_of(traces: [Trace]) -> Text {
-  var report = Report([50, 100])
-  for index, trace in traces { report.add("w{index}", trace) }
-  report.render(:ns)
-}
-
-fn gathered(traces: [Trace], selection: Selection = Selection {}) -> Report {
-  var report = Report([50, 99, 100], selection)
-  for trace in traces { report.add("w", trace) }
-  report
-}
-
-test "pooling keeps each request as its own worker measured it" {
-  report = gathered([
-    scheduled(5, [(0, 100, 135), (1, 135, 137)]),
-    unscheduled([(0, 9)]),
-    scheduled(5, [(0, 99, 103)]),
-  ])
-  pooled = pool(report.workers)
-  expect pooled.raw == [35, 2, 9, 4]
-  expect pooled.corrected == [35, 27, 9, 4]
-  expect pooled.never_sent == 7
-  expect pooled.sent_early == 1
-}
-
-test "a range after the end of a run leaves every request outside" {
-  traces: List<Trace> = [scheduled(5, [(4, 190, 191)]), unscheduled([(0, 90)])]
-  pooled = pool(gathered(traces, Selection { from: TypedTime.read("41ns") }).workers)
-  expect pooled.raw == [] and pooled.never_sent == 0
-  expect pooled.outside == Counts { sent: 2, never_sent: 4 }
-}
-
-test "a busy worker outweighs a quiet one, which an average of percentiles would miss" {
-  busy = unscheduled(List.filled(99, (Nanos(0), Nanos(2))))
-  summary = gathered([busy, unscheduled([(0, 1000)])]).overall().summary
-  expect summary.inside.sent == 100
-  expect summary.rows.map(row => row.raw) == [2, 2, 1000]  // The average is 501 for each.
+  var load_test = LoadTest([50, 100])
+  for index, trace in traces { load_test.add("w{index}", trace) }
+  render_report(load_test, :ns)
 }
 
 test "a mixed run says what was corrected, what wasn't and what was never sent" {
@@ -122,16 +90,17 @@ test "workers that sent nothing are reported, however much they meant to send" {
 }
 
 test "a trace's name can't forge a line or drive the terminal" {
-  var report = Report([50])
-  report.add("a\n\u{1b}[2J", closed_loop)
-  expect report.render(:ns).starts_with("Trace a\u{fffd}\u{fffd}[2J\n")
+  var load_test = LoadTest([50])
+  load_test.add("a\n\u{1b}[2J", closed_loop)
+  expect render_report(load_test, :ns).starts_with("Trace a\u{fffd}\u{fffd}[2J\n")
 }
 
 fn judgment_of(traces: [Trace], typed_limits: Str, from: Str = "0s") -> Judgment {
   limits = typed_limits.words().map(typed => Limit.read(typed) else panic("it's valid"))
-  var report = Report(limits.map(limit => limit.percent), Selection { from: TypedTime.read(from) })
-  for trace in traces { report.add("w", trace) }
-  report.judge(limits)
+  var load_test =
+    LoadTest(limits.map(limit => limit.percent), Selection { from: TypedTime.read(from) })
+  for trace in traces { load_test.add("w", trace) }
+  judge(load_test, limits)
 }
 
 test "each limit gets a line in the order given, and one failure fails the run" {

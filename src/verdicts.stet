@@ -25,21 +25,21 @@ spec fn is_idle(trace: Trace, range: Range) -> Bool {
   samples_in(trace, range).size == 0 and count_never_sent(trace, range) == 0
 }
 
-pub fn Report.judge(self, limits: [Limit]) -> Judgment {
-  require @percents == limits.map(limit => limit.percent)
-  spec range = @selection.range()
-  spec raw = @traces.flat_map(trace => raw_latencies(trace, range))
-  spec corrected = @traces.flat_map(trace => corrected_latencies(trace, range))
-  spec never_sent = @traces.sum(trace => count_never_sent(trace, range))
-  claim describes(result.overall, @traces, range, @percents)
-  claim result.passes() == every limit in limits { meets(@traces, range, limit) }
+pub fn judge(load_test: LoadTest, limits: [Limit]) -> Judgment {
+  require load_test.percents == limits.map(limit => limit.percent)
+  spec range = load_test.selection.range()
+  spec raw = load_test.traces.flat_map(trace => raw_latencies(trace, range))
+  spec corrected = load_test.traces.flat_map(trace => corrected_latencies(trace, range))
+  spec never_sent = load_test.traces.sum(trace => count_never_sent(trace, range))
+  claim describes(result.overall, load_test.traces, range, load_test.percents)
+  claim result.passes() == every limit in limits { meets(load_test.traces, range, limit) }
 
   // Each limit has a verdict, in order, with the figure that a timeline's row would have.
   claim result.verdicts.size == limits.size
   claim every index, verdict in result.verdicts {
     verdict.limit == limits[index]
       and is_percentile(verdict.figure, verdict.limit.percent, corrected, never_sent)
-      and verdict.passes() == meets(@traces, range, verdict.limit)
+      and verdict.passes() == meets(load_test.traces, range, verdict.limit)
   }
 
   // Correction never lets a run pass a limit that it would fail as it was measured.
@@ -48,13 +48,13 @@ pub fn Report.judge(self, limits: [Limit]) -> Judgment {
   }
 
   // The notes tell of any early sends in the range, and of each trace that has no request there.
-  spec sent_early = @traces.sum(trace => count_sent_early(trace, range))
+  spec sent_early = load_test.traces.sum(trace => count_sent_early(trace, range))
   claim if sent_early > 0 { result.notes().any(note => tells_of_early(note, sent_early)) }
-  claim every index, trace in @traces {
-    if is_idle(trace, range) { result.notes().has(idle_note(@workers[index].name)) }
+  claim every index, trace in load_test.traces {
+    if is_idle(trace, range) { result.notes().has(idle_note(load_test.workers[index].name)) }
   }
 
-  overall = @overall()
+  overall = load_test.overall()
   rows = overall.summary.rows
   prove every index, limit in limits {
     limit.allows(rows[index].with_unsent) == limit.is_met(corrected, never_sent)
@@ -69,16 +69,16 @@ pub fn Report.judge(self, limits: [Limit]) -> Judgment {
     figure: rows[index].with_unsent,
   })
 
-  Judgment { verdicts, overall, idle_names: @idle_names() }
+  Judgment { verdicts, overall, idle_names: idle_names(load_test) }
 }
 
-fn Report.idle_names(self) -> List<Text> {
-  claim every index, trace in @traces {
-    if is_idle(trace, @selection.range()) { result.has(@workers[index].name) }
+fn idle_names(load_test: LoadTest) -> List<Text> {
+  claim every index, trace in load_test.traces {
+    if is_idle(trace, load_test.selection.range()) { result.has(load_test.workers[index].name) }
   }
 
   var names = List<Text>()
-  for worker in @workers {
+  for worker in load_test.workers {
     if worker.findings.summary.inside.is_empty() { names.push(worker.name) }
   }
 
@@ -123,7 +123,9 @@ pub fn Judgment.notes(self) -> List<Text> {
 
   claim every name in @idle_names { result.has(idle_note(name)) }
 
-  @never_sent_notes() + @overall.early_notes() + @idle_names.map(name => idle_note(name))
+  @never_sent_notes()
+    + early_notes(@overall.summary.sent_early)
+    + @idle_names.map(name => idle_note(name))
 }
 
 fn idle_note(name: Str) -> Text {
@@ -147,7 +149,7 @@ fn Judgment.never_sent_notes(self) -> List<Text> {
   }
 
   var notes = List<Text>()
-  if @overall.summary.inside.never_sent > 0 { notes.push(@overall.inside_note()) }
-  if @overall.summary.outside.never_sent > 0 { notes.push(@overall.outside_note()) }
+  if @overall.summary.inside.never_sent > 0 { notes.push(inside_note(@overall)) }
+  if @overall.summary.outside.never_sent > 0 { notes.push(outside_note(@overall)) }
   notes
 }

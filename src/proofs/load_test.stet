@@ -1,6 +1,6 @@
 // What holds of each trace and its own findings also holds of their totals, by induction. The
 // timeline's rows agree with those totals.
-part of report
+part of load_test
 
 proof fn workers_add_up(workers: [Worker], traces: [Trace], range: Range) {
   require workers.size == traces.size
