@@ -8,11 +8,12 @@ import ./limit { Limit }
 import ./load_test { LoadTest }
 import ./parser { Parser, Problem }
 import ./percentiles { Percent }
-import ./report { judge, meets, render_report }
+import ./report { render_report }
 import ./selection { Selection, WindowLength, is_in_order }
 import ./timeline { max_rows }
 import ./trace { Trace }
 import ./units { TypedTime, Unit }
+import ./verdicts { judge, meets }
 import ./whole_lines { CutOff, for_each_line }
 
 const default_percents: List<Percent> = [50, 90, 99, 99.9, 100]

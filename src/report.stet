@@ -1,18 +1,11 @@
 // Lays out the report: a section for all the requests pooled, one for each trace, and any timeline.
-part verdicts
-
 import unicode
-import ./latencies {
-  Counts, corrected_latencies, count_never_sent, count_sent_early, raw_latencies, samples_in,
-}
-import ./limit { Limit, percentile_decides }
 import ./load_test { Correction, Findings, LoadTest, describes }
-import ./percentiles { Percent, is_percentile }
-import ./range { Range }
+import ./percentiles { Percent }
 import ./summary { Row }
 import ./timeline { TimelineRow }
-import ./trace { Trace }
 import ./units { Count, Nanos, Unit }
+import ./wording { early_notes, inside_note, missing_figure, outside_note, percentile_label }
 
 const unsent_legend = """
   A request that was never sent has no latency, so "raw" and "corrected" leave it out, and may
@@ -118,34 +111,6 @@ fn Section.notes(self, has_range: Bool) -> List<Text> {
   notes
 }
 
-spec fn tells_of_early(note: Str, count: Int) -> Bool {
-  Size.of(count) is some(requests)
-    and note.starts_with("Sent early")
-    and note.ends_with(": {requests.with_noun("request")}.")
-}
-
-fn early_notes(sent_early: Size) -> List<Text> {
-  claim result.size == Int(sent_early > 0)
-  claim every note in result { tells_of_early(note, sent_early) }
-
-  if sent_early == 0 { return [] }
-  ["Sent early, and so measured from the send: {sent_early.with_noun("request")}."]
-}
-
-fn inside_note(findings: Findings) -> Text {
-  describe_counts(findings.summary.inside, findings.correction)
-}
-
-fn outside_note(findings: Findings) -> Text {
-  "Outside the range: {describe_counts(findings.summary.outside, findings.correction)}"
-}
-
-fn describe_counts(counts: Counts, correction: Correction) -> Text {
-  sent = "{counts.sent.with_noun("request")} sent"
-  if correction is :not_corrected { return "{sent}." }
-  "{sent}, {counts.never_sent.text().with_commas()} scheduled but never sent."
-}
-
 fn correction_note(correction: Correction) -> Text {
   match correction {
     :full => "Corrected: latencies run from when each request was due."
@@ -173,12 +138,6 @@ fn figure_cell(figure: Nanos?, unit: Unit, unfinished: Count) -> Text {
   figure.map(time => unit.show(time)) else missing_figure(unfinished)
 }
 
-// What stands in for a percentile that has no time. Either it falls among the `unfinished` requests
-// that it counts as never finishing, or there were no requests to rank.
-fn missing_figure(unfinished: Count) -> Text {
-  if unfinished > 0 { "never" } else { "-" }
-}
-
 fn Section.columns(self) -> List<Column> {
   claim result.has(:raw)
   claim result.has(:corrected) == (@findings.correction is not :not_corrected)
@@ -198,7 +157,7 @@ fn Section.table(self, unit: Unit) -> Text {
   var lines: List<List<Text>> = [["percentile"] + headings]
   for row in @findings.summary.rows {
     cells = columns.map(column => column.cell(row, @findings.summary.inside.never_sent, unit))
-    lines.push([label(row.percent)] + cells)
+    lines.push([percentile_label(row.percent)] + cells)
   }
 
   unicode.format_table(lines, [:left, :right, :right, :right])
@@ -234,7 +193,7 @@ data TimelineLayout { from_unit: Unit, unit: Unit, has_schedule: Bool }
 fn TimelineLayout.table(self, rows: [TimelineRow], percents: [Percent]) -> Text {
   var headings: List<Text> = ["from ({@from_unit.name})", "sent"]
   if @has_schedule { headings.push("never sent") }
-  for percent in percents { headings.push("{label(percent)} ({@unit.name})") }
+  for percent in percents { headings.push("{percentile_label(percent)} ({@unit.name})") }
 
   alignments = [unicode.Align.left] + List.filled(headings.size - 1, unicode.Align.right)
   unicode.format_table([headings] + rows.map(row => @cells(row)), alignments)
@@ -248,8 +207,4 @@ fn TimelineLayout.cells(self, row: TimelineRow) -> List<Text> {
   }
 
   cells
-}
-
-fn label(percent: Percent) -> Text {
-  if percent == 100 { "max" } else { "p{percent.text().without_trailing_zeros()}" }
 }

@@ -13,3 +13,6 @@ pub fn scheduled(count: Int, rows: [(Slot, Nanos, Nanos)]) -> Trace {
 pub fn unscheduled(rows: [(Nanos, Nanos)]) -> Trace {
   :unscheduled(rows.map(((sent, finished)) => Request { sent, finished }))
 }
+
+// A worker with no schedule, whose one request takes 7 ns.
+pub const closed_loop = unscheduled([(0, 7)])

@@ -1,5 +1,16 @@
 // Checks the pooled requests against limits, and words the lines that take the report's place.
-part of report
+import ./latencies {
+  corrected_latencies, count_never_sent, count_sent_early, raw_latencies, samples_in,
+}
+import ./limit { Limit, percentile_decides }
+import ./load_test { Findings, LoadTest, describes }
+import ./percentiles { is_percentile }
+import ./range { Range }
+import ./trace { Trace }
+import ./units { Nanos, Unit }
+import ./wording {
+  early_notes, inside_note, missing_figure, outside_note, percentile_label, tells_of_early,
+}
 
 // The figure counts never-sent requests as never finishing, as a timeline's do.
 pub data Verdict { limit: Limit, figure: Nanos? }
@@ -110,7 +121,7 @@ fn Judgment.line(self, verdict: Verdict, unit: Unit) -> Text {
     :not_corrected => "not corrected"
   }
 
-  "{outcome} {label(verdict.limit.percent)} {figure}, limit {verdict.limit.time} ({correction})\n"
+  "{outcome} {percentile_label(verdict.limit.percent)} {figure}, limit {verdict.limit.time} ({correction})\n"
 }
 
 // A limit can pass in spite of what these notes say, and its line doesn't mention any of it. So
