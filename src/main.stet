@@ -6,7 +6,7 @@ import unix { Stderr }
 import ./kept_open { KeptOpen }
 import ./limit { Limit }
 import ./load_test { LoadTest }
-import ./parser { Parser, Problem }
+import ./parser { Parser }
 import ./percentiles { Percent }
 import ./report { render_report }
 import ./selection { Selection, WindowLength, is_in_order }
@@ -46,13 +46,19 @@ Options is cli.Cli {
   limits as "--limit PERCENT=TIME"
 }
 
-// The ways that a run can fail. Each one holds the message for the user.
-type Failure =
-  | invalid_trace(Text)
-  | repeated_trace(Text)
-  | read_failed(Text)
-  | too_many_rows(Text)
-  | write_failed(Text)
+// The line number is none if the fault is in the trace as a whole.
+data InvalidTrace { name: Text, line_number: Size?, reason: Text }
+
+fn InvalidTrace.message(self) -> Text {
+  if @line_number is some(number) { "{@name}:{number}: {@reason}" } else { "{@name}: {@reason}" }
+}
+
+data RepeatedFile { name: Text, earlier_name: Text }
+
+fn RepeatedFile.message(self) -> Text { "{@name}: this file was already given, as {@earlier_name}" }
+
+data TooManyRows {}
+data OutputLost { reason: Text }
 
 fn read_trace(file: cli.File, edit seen: SeenFiles, edit kept: KeptOpen) -> Trace {
   claim before for_each_line(opened, _) {
@@ -76,27 +82,25 @@ fn read_trace(file: cli.File, edit seen: SeenFiles, edit kept: KeptOpen) -> Trac
       and identical(trace, result)
   }
 
-  opened = kept.open(file.path()) catch error { fail Failure.read_failed(error.unquoted()) }
+  opened = kept.open(file.path())
   seen.add(file.text(), identify(opened))
 
-  var parser = Parser(), line_number = 0
-  for_each_line(opened, line => {
+  name = file.text()
+  var parser = Parser()
+  for_each_line(opened, (line_number, line) => {
     // Each line goes to the parser once, as it is.
     claim Parser.add_line.calls.size == 1 and Parser.add_line(bytes: line) called
 
-    line_number += 1
-    parser.add_line(line)
-  }) catch error {
-    fail match error {
-      Problem(problem) => Failure.invalid_trace("{file.text()}:{line_number}: {problem.message}")
-      CutOff(cut) => Failure.invalid_trace("{file.text()}:{cut.line_number}: {cut_off_message}")
-      io.Error(reason) => Failure.read_failed(reason.unquoted())
+    parser.add_line(line) catch problem {
+      fail InvalidTrace { name, line_number, reason: problem.message }
     }
+  }) catch CutOff(cut) {
+    fail InvalidTrace { name, line_number: cut.line_number, reason: cut_off_message }
   }
 
   kept.add(opened)
   parser.finish() catch problem {
-    fail Failure.invalid_trace("{file.text()}: {problem.message}")
+    fail InvalidTrace { name, line_number: none, reason: problem.message }
   }
 }
 
@@ -105,9 +109,7 @@ type SeenFiles { names: Map<Identity, Text> = Map() }
 
 // A file that's given twice, as by overlapping wildcards, would count double in the pool.
 fn SeenFiles.add(edit self, name: Str, identity: Identity) {
-  if @names.get(identity) is some(earlier) {
-    fail Failure.repeated_trace("{name}: this file was already given, as {earlier}")
-  }
+  if @names.get(identity) is some(earlier_name) { fail RepeatedFile { name, earlier_name } }
 
   @names[identity] = name
 }
@@ -116,8 +118,7 @@ fn SeenFiles.add(edit self, name: Str, identity: Identity) {
 fn refuse_repeats(files: [cli.File]) {
   var seen = SeenFiles {}
   for file in files {
-    found = io.stat(file.path()) catch error { fail Failure.read_failed(error.unquoted()) }
-    stat = found else continue  // Reading it will report that it's missing.
+    stat = io.stat(file.path()) else continue  // Reading it will report that it's missing.
     seen.add(file.text(), identity_of(stat))
   }
 }
@@ -135,7 +136,7 @@ fn identify(file: io.File) -> Identity {
       and result.inode == stat.inode
   }
 
-  identity_of(file.stat() catch error { fail Failure.read_failed(error.unquoted()) })
+  identity_of(file.stat())
 }
 
 fn read_load_test(files: [cli.File], percents: [Percent], selection: Selection) -> LoadTest {
@@ -222,11 +223,7 @@ fn run(options: Options) -> Bool {
 
   refuse_repeats(options.traces)
   load_test = read_load_test(options.traces, options.chosen_percents(), options.selection())
-  if load_test.has_too_many_rows() {
-    fail Failure.too_many_rows(
-      "--every is too short: the timeline would have more than {max_rows.with_commas()} rows"
-    )
-  }
+  if load_test.has_too_many_rows() { fail TooManyRows {} }
 
   if options.limits.is_empty() {
     print_figures(render_report(load_test, options.unit))
@@ -240,9 +237,7 @@ fn run(options: Options) -> Bool {
 }
 
 fn print_figures(text: Str) {
-  io.with_stdout(print => print(text)) catch error {
-    fail Failure.write_failed("the output is incomplete: {error.text()}")
-  }
+  io.with_stdout(print => print(text)) catch error { fail OutputLost { reason: "{error.text()}" } }
 }
 
 // Notes go to standard error, so that a script can count on one line of output for each limit.
@@ -252,7 +247,7 @@ fn print_note(note: Str) {
   }
 
   if Stderr.write("latency-corrector: {note}\n") is :failed(_) {
-    fail Failure.write_failed("the output is incomplete: a note couldn't be written")
+    fail OutputLost { reason: "a note couldn't be written" }
   }
 }
 
@@ -285,10 +280,14 @@ fn main() -> u8 {
 
   passes = run(options) catch failure {
     return match failure {
-      :invalid_trace(message) => report_error(1, message)
-      :repeated_trace(message) | :read_failed(message) | :too_many_rows(message) =>
-        report_error(2, message)
-      :write_failed(message) => report_error(3, message)
+      InvalidTrace(invalid) => report_error(1, invalid.message())
+      RepeatedFile(repeated) => report_error(2, repeated.message())
+      io.Error(error) => report_error(2, error.unquoted())
+      TooManyRows(_) => report_error(
+        2,
+        "--every is too short: the timeline would have more than {max_rows.with_commas()} rows",
+      )
+      OutputLost(lost) => report_error(3, "the output is incomplete: {lost.reason}")
     }
   }
 

@@ -9,8 +9,9 @@ const byte_order_mark = "\u{feff}"
 // with too early a finish.
 pub data CutOff { line_number: Size }
 
-// Passes on each line, without its LF or CR LF or the file's byte-order mark.
-pub fn for_each_line<E>(file: io.File, handle: fn([u8]) fails E) {
+// Passes on each line's number, counting from 1, and the line without its LF or CR LF or the file's
+// byte-order mark.
+pub fn for_each_line<E>(file: io.File, handle: fn(Size, [u8]) fails E) {
   // The lines come from the file that it's given.
   claim before read_to_end(source, _) { identical(source, file) }
   claim if succeeds { read_to_end returned _ and read_to_end never failed }
@@ -23,7 +24,7 @@ pub fn for_each_line<E>(file: io.File, handle: fn([u8]) fails E) {
   }
 }
 
-fn read_to_end<E>(file: io.File, handle: fn([u8]) fails E) {
+fn read_to_end<E>(file: io.File, handle: fn(Size, [u8]) fails E) {
   // It only succeeds if it read to the end of the file.
   claim if succeeds {
     last io.Reader.next returned none and io.Reader.next never failed
@@ -34,7 +35,7 @@ fn read_to_end<E>(file: io.File, handle: fn([u8]) fails E) {
   while not ended {
     if input.next() is some(chunk) { unread.extend(chunk) } else { ended = true }
     while lines.next_from_buffer(edit unread, ended) catch _ { panic("lines have no limit") } {
-      handle(whole_line(lines))
+      handle(lines.number, whole_line(lines))
     }
   }
 }
