@@ -3,12 +3,12 @@ import cli
 import io
 import system
 import unix { Stderr }
-import ./kept_open { KeptOpen }
 import ./limit { Limit }
 import ./load_test { LoadTest }
 import ./parser { Parser }
 import ./percentiles { Percent }
 import ./report { render_report }
+import ./seen_files { RepeatedFile, SeenFiles, identify, refuse_repeats }
 import ./selection { Selection, WindowLength, is_in_order }
 import ./timeline { max_rows }
 import ./trace { Trace }
@@ -53,14 +53,10 @@ fn InvalidTrace.message(self) -> Text {
   if @line_number is some(number) { "{@name}:{number}: {@reason}" } else { "{@name}: {@reason}" }
 }
 
-data RepeatedFile { name: Text, earlier_name: Text }
-
-fn RepeatedFile.message(self) -> Text { "{@name}: this file was already given, as {@earlier_name}" }
-
 data TooManyRows {}
 data OutputLost { reason: Text }
 
-fn read_trace(file: cli.File, edit seen: SeenFiles, edit kept: KeptOpen) -> Trace {
+fn read_trace(file: cli.File, edit seen: SeenFiles) -> Trace {
   claim before for_each_line(opened, _) {
     opened.name == file.path().display() and last identify(opened) returned _
   }
@@ -82,12 +78,15 @@ fn read_trace(file: cli.File, edit seen: SeenFiles, edit kept: KeptOpen) -> Trac
       and identical(trace, result)
   }
 
-  opened = kept.open(file.path())
-  seen.add(file.text(), identify(opened))
-
-  name = file.text()
   var parser = Parser()
-  for_each_line(opened, (line_number, line) => {
+  seen.open_once(file, opened => parse_lines(edit parser, opened, name: file.text()))
+  parser.finish() catch problem {
+    fail InvalidTrace { name: file.text(), line_number: none, reason: problem.message }
+  }
+}
+
+fn parse_lines(edit parser: Parser, file: io.File, name: Str) {
+  for_each_line(file, (line_number, line) => {
     // Each line goes to the parser once, as it is.
     claim Parser.add_line.calls.size == 1 and Parser.add_line(bytes: line) called
 
@@ -97,51 +96,11 @@ fn read_trace(file: cli.File, edit seen: SeenFiles, edit kept: KeptOpen) -> Trac
   }) catch CutOff(cut) {
     fail InvalidTrace { name, line_number: cut.line_number, reason: cut_off_message }
   }
-
-  kept.add(opened)
-  parser.finish() catch problem {
-    fail InvalidTrace { name, line_number: none, reason: problem.message }
-  }
-}
-
-// The name that each file was first given by.
-type SeenFiles { names: Map<Identity, Text> = Map() }
-
-// A file that's given twice, as by overlapping wildcards, would count double in the pool.
-fn SeenFiles.add(edit self, name: Str, identity: Identity) {
-  if @names.get(identity) is some(earlier_name) { fail RepeatedFile { name, earlier_name } }
-
-  @names[identity] = name
-}
-
-// Refuses the repeats that show from the start, before any time goes into reading.
-fn refuse_repeats(files: [cli.File]) {
-  var seen = SeenFiles {}
-  for file in files {
-    stat = io.stat(file.path()) else continue  // Reading it will report that it's missing.
-    seen.add(file.text(), identity_of(stat))
-  }
-}
-
-// An inode number alone won't do, since workers' disks can use the same ones.
-data Identity { device: Int, inode: Int }
-
-fn identity_of(stat: io.Stat) -> Identity { Identity { device: stat.device, inode: stat.inode } }
-
-// It asks the open file, since a name may lead to another at any moment.
-fn identify(file: io.File) -> Identity {
-  claim if succeeds {
-    last io.File.stat(file) returned stat
-      and result.device == stat.device
-      and result.inode == stat.inode
-  }
-
-  identity_of(file.stat())
 }
 
 fn read_load_test(files: [cli.File], percents: [Percent], selection: Selection) -> LoadTest {
   // Each file is read once, in order, and the result has just the traces that were read.
-  claim before read_trace(file, _, _) {
+  claim before read_trace(file, _) {
     read_trace.calls.size < files.size and identical(file, files[read_trace.calls.size])
   }
 
@@ -160,13 +119,13 @@ fn read_load_test(files: [cli.File], percents: [Percent], selection: Selection) 
     result.percents == percents and result.selection == selection
   }
 
-  var load_test = LoadTest(percents, selection), seen = SeenFiles {}, kept = KeptOpen()
+  var load_test = LoadTest(percents, selection), seen = SeenFiles()
   for index, file in files {
     invariant read_trace.calls.size == index and has_traces_read(load_test)
     invariant identify.calls.size == index and seen.names.size == index
     invariant every at, call in identify.calls { call.result == seen.names.keys()[at] }
 
-    load_test.add(file.text(), read_trace(file, edit seen, edit kept))
+    load_test.add(file.text(), read_trace(file, edit seen))
   }
 
   load_test

@@ -37,9 +37,3 @@ pub fn expect_option_refused(arguments: Str, option: Str) {
 pub fn long_trace(requests: Size) -> Text {
   "unit ns\nsent,finished\n# padding\n" + "1000000,2000000\n".repeat(requests)
 }
-
-test "two files are the same only if both their disk and their inode are" (stat: io.Stat) {
-  first = io.Stat { ..stat, device: 1, inode: 1 }
-  second = io.Stat { ..stat, device: each(1, 2), inode: each(1, 2) }
-  expect (identity_of(first) == identity_of(second)) == first.is_same_file(second)
-}
