@@ -129,6 +129,8 @@ pub fn LoadTest.overall(self) -> Findings {
   claim describes(result, @traces, @selection.range(), @percents)
   claim (result.summary.inside.never_sent > 0) == @has_never_sent()
 
+  // Without this step, the second claim takes a long search.
+  proof never_sent_shows_in_total(@traces, @selection.range())
   if @workers is [only] { return only.findings }
 
   proof workers_add_up(@workers, @traces, @selection.range())

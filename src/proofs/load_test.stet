@@ -45,6 +45,13 @@ proof fn uncorrected_workers_add_up(workers: [Worker], traces: [Trace], range: R
   }
 }
 
+proof fn never_sent_shows_in_total(traces: [Trace], range: Range) {
+  spec total = traces.sum(trace => count_never_sent(trace, range))
+  claim total >= 0 and (total > 0) == traces.any(trace => count_never_sent(trace, range) > 0)
+
+  if traces.size > 0 { never_sent_shows_in_total(traces[..traces.size - 1], range) }
+}
+
 // A timeline's row has the counts and figures of a report on just that part of the range.
 pub proof fn row_matches_its_own_report(
   row: TimelineRow,
