@@ -25,8 +25,7 @@
 
 ### Files
 - A file that's given twice, under any name, is refused with exit code 2. That's before any trace is
-  read if it shows from the start, and otherwise when the second name is opened. Two files with equal
-  contents are two workers.
+  read if it shows from the start, and otherwise when the second name is opened.
 - A new file isn't taken for one that was read and then removed. Only with more traces than half the
   system's limit on open files can it be refused as a repeat, if it gets the removed one's inode.
 - A file is refused, with exit code 2, if its size or modification time changes during the read. One
@@ -36,8 +35,7 @@
 ### Traces
 - White space in a trace is spaces, tabs, form feeds and CRs. So anything else after a CR in a
   comment is refused, even another `#` or a no-break space.
-- In a trace with no schedule, slots have to be whole numbers from 0, but are otherwise ignored, and
-  may repeat.
+- In a trace with no schedule, slots have to be whole numbers from 0, but are otherwise ignored.
 - A trace may have no requests. Its raw and corrected percentiles are shown as `-`.
 - A due time that falls between two nanoseconds is rounded down, and so is its request's place.
 - A schedule can run past 2^63 - 1 ns, the largest TIME. With no `--to`, those requests are in the

@@ -1,10 +1,46 @@
 # Latency Omission Corrector
 
-A load tester that waits for a slow reply before it sends again skips the moments when the server
-was worst, so its results look too good. This command reads one trace for each worker, and prints
-raw and corrected latency percentiles, for each worker and for all their requests pooled.
+This command reads the traces of a load test, one for each worker that sent requests, and prints
+their latency percentiles, both as measured and corrected for coordinated omission.
 
-Build it with `stet build`, which writes tmp/main. Then:
+**Coordinated omission** happens when a load tester waits for a slow reply before it sends its next
+request. It then skips the very moments when the server is worst, so its results look too good. If a
+worker declares the fixed schedule that it meant to follow, this command corrects for that by
+measuring each request from when it should have gone out.
+
+## A first run
+
+Build the command with `stet build`, which writes tmp/main. Then give it a trace:
+
+    $ cat examples/stall.trace
+    # This worker meant to send a request every 10 ms, but waited for each reply.
+    unit ms
+    schedule start=0 interval=10 count=5
+    slot,sent,finished
+    0,0,2
+    1,10,50
+    2,50,52
+    3,52,54
+    4,54,56
+
+    $ tmp/main -p 50 -p 80 -p 100 examples/stall.trace
+    Trace examples/stall.trace
+      5 requests sent, 0 scheduled but never sent.
+      Corrected: latencies run from when each request was due.
+
+      percentile  raw (ms)  corrected (ms)
+      p50            2.000          24.000
+      p80            2.000          32.000
+      max           40.000          40.000
+
+The server stalled for 40 ms on the second request. The next three were due at 20, 30 and 40 ms, but
+the worker held them back until the stall was over, and then each took 2 ms. So the raw figures say
+that 80% of the requests finished within 2 ms. Counted from when they were due, those three took 32,
+24 and 16 ms. The gap between raw and corrected is the waiting that the load tester left out, and
+that users who arrived on schedule would have felt.
+
+Name several traces, and the report begins with all their requests pooled. A section for each trace
+follows.
 
     $ tmp/main -p 50 -p 90 -p 99 examples/paced.trace examples/unpaced.trace
     All 2 traces, pooled
@@ -15,17 +51,16 @@ Build it with `stet build`, which writes tmp/main. Then:
       p50            2.000           2.500            20.000
       p90            9.500          44.000            52.000
       p99           52.000          52.000             never
+    …
 
-A section for each trace follows. Without `-p`, it prints p50, p90, p99, p99.9 and the maximum.
-`-u` sets the report's unit to `ns`, `us`, `ms` or `s`. Only `-p` and `--limit` may be repeated: a
-second `--from`, `--to`, `--every` or `-u` is refused, even with the same value.
-
-It exits with 1 for an invalid trace, 2 for a wrong command line or an unreadable file, and 3 if the
-report couldn't be written, or 141 if its pipe was closed. With none of those errors, it exits with 4
-if a limit fails. It holds every latency in memory: 20 million requests in four traces took about 6
-seconds and 1.1 GB, or 1.4 GB with a timeline of 10,000 rows.
+Without `-p`, it prints p50, p90, p99, p99.9 and the maximum. `-u` sets the report's unit to `ns`,
+`us`, `ms` or `s`. Only `-p` and `--limit` may be repeated: a second `--from`, `--to`, `--every` or
+`-u` is refused, even with the same value.
 
 ## Traces
+
+A trace is a text file, which may begin with a byte-order mark. It may also come through a pipe, as in
+`zcat worker.trace.gz | tmp/main /dev/stdin`.
 
     # Blank lines, and lines that begin with #, are skipped.
     unit ms
@@ -45,9 +80,7 @@ seconds and 1.1 GB, or 1.4 GB with a timeline of 10,000 rows.
    was never sent. List a request that failed or timed out too, with the time when the worker gave
    up as its finish.
 5. Every line is UTF-8, even a comment, and ends with LF or CR LF, even the last. A trace with no
-   final line ending is refused, since it may have been cut off partway through a number. There's
-   no end marker, so a trace that was cut off exactly between two lines passes for a whole one. Its
-   lost lines go unnoticed, or with a schedule count as never sent.
+   final line ending is refused, since it may have been cut off partway through a number.
 6. A CR alone doesn't end a line. A comment is refused if it has a CR after its `#` with anything but
    white space after that, since it could hide a request or a schedule.
 
@@ -122,86 +155,73 @@ this order, and one that can't be written exits with 3:
 3. `idle.trace: no requests in the range.`, for each trace that has none there, sent or never sent,
    in the order of the command line.
 
-## What's proved, and what's tested
+## Exit codes
 
-**Proved of each line that the parser is given:**
+The command exits with 1 for an invalid trace, 2 for a wrong command line or an unreadable file, and
+3 if the output couldn't be written, or 141 if its pipe was closed. With none of those errors, it
+exits with 4 if a limit fails, and otherwise with 0.
 
-- The unit, the schedule and the columns are those that their lines declare, and they stay so. A
-  schedule only comes from a line that begins with `schedule`.
-- After the column names, a line is accepted exactly when it's valid. Each request's line adds just
-  that request, and keeps the earlier ones.
-- A blank line is accepted anywhere. So is a UTF-8 comment, unless it has a CR after its `#` with
-  anything but white space after that, and then it's refused. Neither changes anything, and nor does
-  a refused line.
-- A time that's written out to the nanosecond, such as `1.500000` in ms, is read exactly.
+## What it can miss
 
-**Proved of the figures, for the traces as they were read:**
+Each of these can make a run look better than it was:
 
-- Each request has the place and the raw and corrected latencies defined above, whatever the range
-  or the windows. With no schedule, its two latencies are the same.
-- Each percentile, in all three columns, meets the definition above.
-- Each trace has a section of its own, and reaches the pool exactly once. The overall percentiles
-  are those of all the workers' individual requests in the range.
-- A corrected percentile is never below the raw one, nor one with unsent below the corrected one.
-- A schedule's sent and never-sent requests, inside the range and outside it, add up to its count.
-  Only a slot with no line counts as never sent.
-- Every request, sent or not, is counted exactly once: outside the range, or inside it and in exactly
-  one row of any timeline.
-- A timeline's row has the counts, and the figures "with unsent", of a report on just its window.
-- The rows are the windows in order, through the last that holds a request. A timeline is too long
-  exactly when that would take more than 10,000.
-- Each limit has a verdict, in order, whose figure is the pool's "with unsent".
-- A limit passes exactly when the range has requests, and at least PERCENT of them have a corrected
-  latency of at most TIME. A never-sent request counts as too slow. So neither the report's unit nor
-  another limit can change a verdict.
-- A limit that passes would also pass on the raw latencies.
+- A trace has no end marker, so one that's unfinished, or cut off between two lines, can be taken as
+  whole. With a schedule, its missing requests count as never sent. With no schedule, it can pass a
+  limit with no warning.
+- A failed request counts as finished, so quick failures look like good latencies.
+- Workers are treated as starting together, so `--from` also drops the beginning of one that started
+  late.
+- With no schedule, a request that's sent before `--from` is left out, even if it's still waiting
+  then.
+- The same file can't be given twice, but a copy of a trace counts again. So does a repeated line in
+  a trace with no schedule.
+- `-h` exits with 0, even beside `--limit`.
 
-**Proved of the command:**
+## What's proved, and what's only tested
 
-- It reads one trace from each file that's named, and prints no figures unless every read reached
-  the end of its file with no error, and the parser refused no line.
-- No file is counted twice: of the open files that the traces are read from, no two have the same
-  disk and inode, whatever has happened to their names.
-- If it exits with 0 with no `--limit`, other than for help, it printed the report on just those
-  traces: the pool's section if there are several, then each trace's, and then any timeline.
-- With `--limit`, it exits with 0, other than for help, only if those traces meet every limit. A run
-  with no error exits with 0 if they do, and with 4 if they don't.
-- With `--limit` and no error, it prints just a line for each limit, which begins with its `PASS` or
-  `FAIL` and ends with how much was corrected. It also writes to standard error the counts of any
-  never-sent requests, in the range and outside it, the count of any that were sent early in the
-  range, and a note for each trace that has no request there.
-- A section's notes say "Corrected" if all its traces declared a schedule, "Not corrected" if none
-  did, and otherwise "Partly corrected". They give the count of never-sent requests in the range if
-  there are any.
-- The report's legend on never-sent requests is printed exactly when the range has some.
+`stet prove` proves these for every run that doesn't panic, as on an overflow, or run out of memory:
 
-**Only tested.** The proofs cover how the figures and verdicts are worked out, but not all of the
-way from what you type to what you see:
+- **Reading.** The parser takes the unit and any schedule from the lines that declare them. It
+  accepts a request's line exactly when it's valid, and adds just that request. It refuses a comment
+  that hides text after a CR. No figures are printed unless every file was read to its end with no
+  line refused, and no two traces come from the same disk and inode.
+- **Figures.** For the traces as they were read, each place, latency and percentile meets its
+  definition above. Overall percentiles are those of the individual requests pooled. Correction
+  never lowers a percentile, and a trace with no schedule stays as measured.
+- **Counts.** Every request, sent or never sent, is counted exactly once: outside the range, or
+  inside it and in one row of any timeline. A row has the counts, and the figures "with unsent", of
+  a report on just its window.
+- **The report.** It has a section for each trace, after the pool's if there are several. Each says
+  whether it was corrected, and counts any never-sent requests.
+- **Limits.** A limit passes exactly when the range has requests, and at least PERCENT of them have
+  a corrected latency of at most TIME, with a never-sent one counted as too slow. Unless there's an
+  error or a call for help, each limit gets its `PASS` or `FAIL`, the notes are written, and the exit
+  code is 0 if they all pass and 4 if not.
 
-- **The command line:** reading it, and passing on the times and percentiles that it gives, or the
-  default percentiles. That includes each limit's PERCENT and TIME, and refusing a repeated option.
-- **Files:** splitting one into lines and passing on every line, refusing one that ends inside a
-  line or changes during the read, and not taking two different files for the same one.
-- **A trace's text:** other spellings of a time (such as `1.5` or `1e-3`), which times are refused,
-  and accepting a valid header.
-- **Printing the figures:** that each is written correctly, with the right label, in the tables and
-  on a limit's line. Two of the steps are proved: choosing a trace's or the pool's columns, and
-  rounding for display, which only goes up, and by less than the last digit.
-- **The rest of the output:** the titles, all of the timeline's text, the time on a limit's line,
-  what's said about the range and when, and the notes' other words and numbers. So are the order of
-  a verdict's notes, the traces' names in them, and that a trace with requests gets no such note.
-- **Errors:** their messages, which exit code each gets, and that a valid run has none.
+The way from what you type to what you see is otherwise only tested:
 
-**Not guaranteed:** that a trace holds the whole run. One that was cut off exactly between two
-lines, or whose worker is still running, can be taken as complete. If it has no schedule, a limit can
-then pass with no warning.
+- Tests check that the command line is read correctly, including each limit's PERCENT and TIME.
+- Tests check that every line of a file reaches the parser, that a file which ends inside a line or
+  changes during the read is refused, and that two different files aren't taken for one.
+- Tests check that a valid header is accepted, and how times are read. That's only proved of a time
+  that's written out to the nanosecond, such as `1.500000` in ms.
+- Tests check that each figure is printed correctly under the right label, and the rest of the
+  output's words, names and order. They also check each error's message and exit code, and that a
+  valid run has no error.
 
-The tests compare every line of the report with a simple model, on generated runs with intervals and
-rates, mixed units, ranges, timelines and any percentiles, and do the same for limits and their exit
-codes. They fail the disk at each call, cut a trace off at each byte of a line, and shrink, grow and
-overwrite one at each step of its read. They move the traces' links at each step of a run, and end
-comments with several mixes of CR and LF. They run two million requests through the built program, check
-them against limits, and split them and a huge schedule into 10,000 windows.
+`stet test --scripts` runs the tests. They compare whole reports and verdicts with a simple model on
+generated runs, make files fail and change at each step of a read, and run two million requests
+through the built program.
 
-The claims are about runs that don't panic or run out of memory. Overflows and indexes that aren't
-proved safe are checked at run time.
+## Time and memory
+
+The command holds every latency in memory. Twenty million requests in four traces took about 6
+seconds and 1.1 GB, or 1.4 GB with a timeline of 10,000 rows.
+
+## Finding your way in the code
+
+The command is src/main.stet. It has trace_files.stet read the traces into a `LoadTest`, from
+load_test.stet, which measures and pools them. Then report.stet lays out the report, or verdicts.stet
+judges the limits. A module's tests are beside it, and its lemmas are in src/proofs/. The tests in
+src/end_to_end/ run the whole command on a simulated machine, and the scripts in test/ run the built
+program.

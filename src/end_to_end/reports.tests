@@ -3,6 +3,25 @@ import server/scenarios { run_command, start_command, write_file }
 import ../main { expect_option_refused, printed, stalled, with_tool }
 import ../model
 
+const stall_example: [u8] = embed "../../examples/stall.trace"
+
+test "the first run in README.md prints what it shows" with scenarios {
+  with_tool(() => {
+    write_file("examples/stall.trace", stall_example)
+    expect run_command("-p 50 -p 80 -p 100 examples/stall.trace") == printed("""
+      Trace examples/stall.trace
+        5 requests sent, 0 scheduled but never sent.
+        Corrected: latencies run from when each request was due.
+
+        percentile  raw (ms)  corrected (ms)
+        p50            2.000          24.000
+        p80            2.000          32.000
+        max           40.000          40.000
+
+      """)
+  })
+}
+
 test "traces in different units are pooled into one report" with scenarios {
   with_tool(() => {
     result = run_command("paced unpaced")
