@@ -101,6 +101,7 @@ pub fn Latencies.empty() -> Latencies {
   Latencies { raw: [], corrected: [], never_sent: 0, sent_early: 0, outside }
 }
 
+// Adds each of `other`'s requests, as it was measured there.
 pub fn Latencies.include(edit self, other: Latencies) {
   @raw.extend(other.raw)
   @corrected.extend(other.corrected)

@@ -179,13 +179,8 @@ fn timeline_blocks(load_test: LoadTest, overall: Findings, unit: Unit) -> List<T
     has_schedule: overall.correction is not :not_corrected,
   }
 
-  [
-    lay_out(
-      "Timeline, every {length}",
-      notes,
-      layout.table(load_test.timeline_rows(), load_test.percents),
-    ),
-  ]
+  figures = layout.table(load_test.timeline_rows(), load_test.percents)
+  [lay_out("Timeline, every {length}", notes, figures)]
 }
 
 data TimelineLayout { from_unit: Unit, unit: Unit, has_schedule: Bool }
