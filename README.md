@@ -125,6 +125,7 @@ outside it. Latencies are never cut short at its edges, and every trace is still
       50            2           0    28.500    36.000
       70            2           0    20.000    20.500
       90            0           1     never     never
+    …
 
 Its percentiles are worked out as "with unsent" is, and an empty window shows `-`. The rows run
 through the last window that holds a request, sent or not. More than 10,000 rows exits with 2, and
